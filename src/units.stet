@@ -14,3 +14,6 @@ pub type TickMs = Int where 1 <= it <= 10_000
 pub data Motors { speed: Limit, acceleration: Limit, hoist_speed: Limit, tick_ms: TickMs }
 
 pub fn Motors.seconds(self, ticks: Int) -> F64 { F64(ticks) * F64(@tick_ms) / 1000.0 }
+
+// Such as "2.5 m".
+pub fn meters(length: Meters) -> Text { "{length.text().without_trailing_zeros()} m" }

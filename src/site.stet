@@ -1,0 +1,70 @@
+// The pane and what's around it, seen from the side. Heights are measured up from the floor.
+import ./units { Length, Meters, Position }
+
+pub data Pane { width: Length, height: Length }
+
+pub data Obstacle { left: Position, right: Position, height: Length, name: Text = "" }
+  where left < right
+
+pub data Site {
+  pane: Pane,
+  cable: Length,  // from the rail to the top of the pane, as it stands at the pickup
+  obstacles: List<Obstacle>,
+  destination: Position,
+}
+
+// The height at which the pane stands when its middle is at `place`.
+fn Site.support(self, place: Position) -> Meters {
+  var height: Meters = 0
+  for obstacle in @obstacles {
+    if obstacle.left < place < obstacle.right { height = max(height, obstacle.height) }
+  }
+
+  height
+}
+
+pub fn Site.pickup_height(self) -> Meters { @support(0) }
+pub fn Site.landing_height(self) -> Meters { @support(@destination) }
+pub fn Site.rail_height(self) -> Meters { @pickup_height() + @pane.height + @cable }
+
+// The cable that's paid out when the pane's lower edge hangs at `height`.
+pub fn Site.cable_at(self, height: Meters) -> Meters { @cable + @pickup_height() - height }
+
+// How a sentence refers to it.
+pub fn Obstacle.title(self) -> Text {
+  "the {if @name.is_empty() { "obstacle" } else { @name }} at {units.meters(@left)}"
+}
+
+fn read_length(text: Str) -> Length? { Length.of(try Meters.read(text.trim())) }
+fn read_position(text: Str) -> Position? { Position.of(try Meters.read(text.trim())) }
+
+pub Pane is Shown {
+  fn text(self) -> Text { "{@width}x{@height}" }
+}
+
+pub Pane is FromText {
+  misfit = "has to be WIDTHxHEIGHT, such as 2x1.5, each from 0.01 to 1000 meters"
+
+  fn read(text: Str) -> Pane? {
+    (width, height) = text.cut('x')
+    Pane { width: try read_length(width), height: try read_length(try height) }
+  }
+}
+
+pub Obstacle is Shown {
+  fn text(self) -> Text { "{@left},{@right},{@height},{@name}" }
+}
+
+pub Obstacle is FromText {
+  misfit = "has to be LEFT,RIGHT,HEIGHT[,NAME], such as 4,6.5,2,van, with LEFT below RIGHT and all within 1000 meters"
+
+  fn read(text: Str) -> Obstacle? {
+    parts = text.split(',').list()
+    if parts.size < 3 { return none }
+    left = try read_position(parts[0])
+    right = try read_position(parts[1])
+    name = parts[3..].join(",")
+    if left >= right or name.chars.any(char => char.is_unsafe_to_print()) { return none }
+    Obstacle { left, right, height: try read_length(parts[2]), name: name.trim() }
+  }
+}

@@ -1,0 +1,27 @@
+test "a pane is read as a width and a height" {
+  expect Pane.read("2x1.5") == Pane { width: 2, height: 1.5 }
+  expect Pane.read(each("", "2", "2x", "0x1", "2x-1", "2x1x1", "1001x1", "2x1.0005")) is none
+}
+
+test "an obstacle is read with or without a name" {
+  expect Obstacle.read("-1,2.5,1") == Obstacle { left: -1, right: 2.5, height: 1 }
+  expect Obstacle.read("4, 6, 2, van, red")
+    == Obstacle { left: 4, right: 6, height: 2, name: "van, red" }
+  expect Obstacle.read(each("", "4,6", "6,4,2", "4,4,2", "4,6,0", "4,6,van", "4,6,2,a\nb")) is none
+}
+
+test "the pane stands on the tallest thing under its middle" {
+  site = Site {
+    pane: Pane { width: 2, height: 1.5 },
+    cable: 5,
+    obstacles: [
+      Obstacle { left: -1, right: 1, height: 1.2 },
+      Obstacle { left: -2, right: 2, height: 1 },
+      Obstacle { left: 8, right: 10, height: 3 },
+    ],
+    destination: 10,
+  }
+
+  expect site.pickup_height() == 1.2 and site.landing_height() == 0
+  expect site.rail_height() == 7.7 and site.cable_at(3.2) == 3
+}
