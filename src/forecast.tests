@@ -1,0 +1,68 @@
+import ./pendulum { Pendulum }
+import ./site { Pane, Site }
+import ./trolley { Split, Traverse }
+import ./units { Motors }
+
+const motors = Motors { speed: 1, acceleration: 0.5, hoist_speed: 0.5, tick_ms: 20 }
+const wall = Obstacle { left: 11.5, right: 12, height: 2, name: "wall" }
+
+fn sample(split: Split) -> Move {
+  Move {
+    site: Site {
+      pane: Pane { width: 2, height: 1.5 },
+      cable: 6,
+      obstacles: [wall],
+      destination: 10,
+    },
+    run: Traverse(10, motors, split, 100),
+    travel_height: 2.911,
+    end_height: 0.2,
+  }
+}
+
+test "a timed move sweeps little more than a still pane would" {
+  forecast = predict(sample(:in_three))
+  expect -1.005 <= forecast.crossing.left <= -1 and 11 <= forecast.crossing.right <= 11.005
+  expect 2.87 <= forecast.crossing.bottom <= 2.89  // A corner dips as the pane tilts.
+  expect forecast.landing == Sweep { left: 8.999, right: 11.001, bottom: 0.199 }
+  expect first_strike(sample(:in_three)) is none
+}
+
+test "an ordinary move sways into the wall after the trolley has stopped" {
+  move = sample(:whole)
+  expect predict(move).leftover > 0.8 and predict(move).landing.right > wall.left
+  strike = first_strike(move) else panic("it should hit")
+  expect strike.obstacle == wall and strike.seconds > move.seconds(move.start(:lower))
+}
+
+test "a swaying pane that's lowered too far hits the floor with a corner" {
+  var move = Move { ..sample(:whole), end_height: 0.01 }
+  move.site.obstacles = []
+  expect first_strike(move) is some(Strike { obstacle: none, .. })
+}
+
+test "a swing that's too wild isn't predicted" {
+  run = Traverse(100, Motors { ..motors, speed: 30, acceleration: 20 }, :whole, 0)
+  expect predict(Move { ..sample(:whole), run }) fails WildSwing {}
+}
+
+test "a tilted pane hits with its own sides, and not its box's" {
+  // A square that stands on a corner at (1.414, 0.172), with others at (0, 1.586) and (2.828,
+  // 1.586).
+  pendulum = Pendulum { pane: Pane { width: 2, height: 2 }, cable: 1.0 }
+  pose = Pose {
+    seconds: 0.0,
+    stage: :hang,
+    trolley: 0.0,
+    height: 0.0,
+    pendulum,
+    angle: 45.0.to_radians(),
+  }
+
+  expect strike_at(pose, [Obstacle { left: 2, right: 3, height: 0.75 }]) is none
+  expect strike_at(pose, [Obstacle { left: 2, right: 3, height: 0.76 }]) is not none
+  expect strike_at(pose, [Obstacle { left: 0, right: 1, height: 0.58 }]) is none
+  expect strike_at(pose, [Obstacle { left: 0, right: 1, height: 0.59 }]) is not none
+  expect strike_at(pose, [Obstacle { left: 2.83, right: 3, height: 9 }]) is none
+  expect strike_at(pose, [Obstacle { left: 2.82, right: 3, height: 9 }]) is not none
+}
