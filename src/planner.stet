@@ -1,0 +1,205 @@
+// Plans a job's timed move, and an ordinary one to compare it with.
+import ./clearance { Sweep, keeps_clear }
+import ./forecast { Forecast, Strike }
+import ./moves { Move }
+import ./site { Obstacle, Site }
+import ./trolley { Split, Traverse }
+import ./units { Length, Meters, Motors, meters }
+
+// Every tick is simulated many times over and then animated, so a move can't be endless.
+const longest_move_seconds = 3600.0
+
+// The wrong cables that are tried, as shares of the job's cable error.
+const trial_shares = [-1.0, -0.5, 0.0, 0.5, 1.0]
+
+pub type Percent = Int where 1 <= it <= 50
+
+pub data Job {
+  site: Site,
+  motors: Motors,
+  split: Split,
+  clearance: Length,
+  shortest_cable: Length,
+  cable_error: Percent,
+}
+
+// Both moves, on a cable that's really `percent` longer during the traverse than the plan supposes.
+pub data Trial { percent: F64, cable: F64, timed: Forecast, ordinary: Forecast }
+
+pub data Plan {
+  timed: Move,
+  ordinary: Move,
+  trials: List<Trial>,
+  sweep: Sweep,  // what the lift has to keep clear
+  ordinary_strike: Strike?,
+}
+
+// The trial whose cable is just as it was measured.
+pub fn Plan.as_measured(self) -> Trial {
+  @trials.first_where(trial => trial.percent == 0.0) else panic("one trial has no error")
+}
+
+// The seconds that a swing takes during the traverse.
+pub fn Plan.period(self) -> F64 { moves.hanging_at(@timed.site, @timed.travel_height).period() }
+
+pub type Refusal =
+  | goes_nowhere
+  | starts_inside(Obstacle)
+  | too_close(Obstacle)
+  | lift_too_high(needed: Meters, over: Obstacle?)
+  | sways_into_landing
+  | tick_too_long(period: F64)
+  | too_wild
+  | too_slow
+
+pub fn Refusal.explain(self, job: Job) -> Text {
+  match self {
+    :goes_nowhere => "the destination is the pickup, so there's no move to plan"
+    :starts_inside(obstacle) => "the pane would start inside {obstacle.title()}"
+    :too_close(obstacle) =>
+      "the pane or its swing would come within {meters(job.clearance)} of {obstacle.title()}. "
+        + "Leave more room, or lower --clearance"
+    :lift_too_high(needed, over) =>
+      "clearing {over?.title() else "the floor"} takes a lift of at least {meters(needed)}, "
+        + "but the cable is {meters(job.site.cable)} long "
+        + "and --shortest-cable is {meters(job.shortest_cable)}"
+    :sways_into_landing =>
+      "the leftover sway would knock a corner of the pane as it's lowered. Raise --clearance"
+    :tick_too_long(period) =>
+      "a swing takes {period.to_fixed(2)} s, and pulses can't be timed against it "
+        + "unless --tick is at most a quarter of that"
+    :too_wild =>
+      "the pane would swing up to the rail or slacken its cable. Lower --acceleration or --speed"
+    :too_slow => "the move would take more than an hour to show"
+  }
+}
+
+// Finds a low travel height that's safe. The height sets the swing's period, which sets the pulses,
+// which set the swing, so this raises it by what's missing until nothing is.
+pub fn plan(job: Job) -> Plan {
+  claim if succeeds { is_for(job, result.timed) and is_for(job, result.ordinary) }
+  claim if succeeds {
+    every trial in result.trials {
+      keeps_clear(trial.timed.crossing, job.site.obstacles, job.clearance)
+    }
+  }
+
+  if job.site.destination == 0 { fail Refusal.goes_nowhere }
+  check_pickup(job.site)
+
+  obstacles = job.site.obstacles
+  var height = job.site.pickup_height()
+  var sweep = still_sweep(job.site, job.site.destination)
+  loop {
+    height += sweep.missing_height(obstacles, job.clearance) else panic("the pane is still too low")
+    check_lift(job, height, sweep)
+
+    timed = move_at(job, height, job.split)
+    ordinary = move_at(job, height, :whole)
+    trials = try_cables(timed, ordinary, job.cable_error)
+    sweep = swept_by(trials)
+    if sweep.missing_height(obstacles, job.clearance) is none {
+      for trial in trials { check_landing(job, trial.timed.landing) }
+      ordinary_strike = forecast.first_strike(ordinary)
+      return Plan { timed, ordinary, trials, sweep, ordinary_strike }
+    }
+  }
+}
+
+spec fn is_for(job: Job, move: Move) -> Bool {
+  move.run.destination == job.site.destination and move.run.motors == job.motors
+}
+
+// What the pane would sweep if it slid from the pickup to `place`, with no lift and no swing.
+fn still_sweep(site: Site, place: Meters) -> Sweep {
+  half_width = site.pane.width.div(2, :ceiling)
+  Sweep {
+    left: min(place, 0) - half_width,
+    right: max(place, 0) + half_width,
+    bottom: site.pickup_height(),
+  }
+}
+
+fn check_pickup(site: Site) {
+  standing = still_sweep(site, 0)
+  if standing.tallest_near(site.obstacles, 0) is some(tallest)
+      and tallest.height > standing.bottom {
+    fail Refusal.starts_inside(tallest)
+  }
+}
+
+fn check_lift(job: Job, height: Meters, sweep: Sweep) {
+  site = job.site
+  if site.cable_at(height) >= job.shortest_cable { return }
+
+  over = sweep.tallest_near(site.obstacles, job.clearance)
+  route = still_sweep(site, site.destination)
+  if over is some(tallest) and route.tallest_near([tallest], 0) is none {
+    fail Refusal.too_close(tallest)
+  }
+
+  fail Refusal.lift_too_high(needed: height - site.pickup_height(), over: over)
+}
+
+fn check_landing(job: Job, sweep: Sweep) {
+  ground = job.site.landing_height()
+  if sweep.tallest_near(job.site.obstacles, job.clearance) is some(tallest)
+      and tallest.height > ground {
+    fail Refusal.too_close(tallest)
+  }
+
+  if sweep.bottom <= ground { fail Refusal.sways_into_landing }
+}
+
+fn move_at(job: Job, travel_height: Meters, split: Split) -> Move {
+  claim if succeeds { is_for(job, result) }
+
+  period = moves.hanging_at(job.site, travel_height).period()
+  half_swing = period / 2.0 / job.motors.seconds(1)
+  if half_swing < 2.0 { fail Refusal.tick_too_long(period) }
+
+  gap = half_swing.round().to_int() else panic("a swing takes a finite time")
+  move = Move {
+    site: job.site,
+    run: Traverse(job.site.destination, job.motors, split, u32(gap)),
+    travel_height,
+    end_height: job.site.landing_height() + job.clearance,
+  }
+
+  if move.seconds(move.watched_until()) > longest_move_seconds { fail Refusal.too_slow }
+  move
+}
+
+fn try_cables(timed: Move, ordinary: Move, cable_error: Percent) -> List<Trial> {
+  cable = F64(timed.site.cable_at(timed.travel_height))
+  trial_shares.map(share => {
+    percent = share * F64(cable_error)
+    extra = cable * percent / 100.0
+    Trial {
+      percent,
+      cable: cable + extra,
+      timed: forecast.predict(timed, extra),
+      ordinary: forecast.predict(ordinary, extra),
+    }
+  }) catch forecast.WildSwing(_) {
+    fail Refusal.too_wild
+  }
+}
+
+// Covers each timed traverse, and goes as low as a corner dips in an ordinary one. So one lift
+// takes both moves over whatever is on the way.
+fn swept_by(trials: [Trial]) -> Sweep {
+  claim every trial in trials { covers(result, trial.timed.crossing) }
+
+  var sweep = trials[0].timed.crossing
+  for trial in trials {
+    sweep = sweep.join(trial.timed.crossing)
+    sweep.bottom = min(sweep.bottom, trial.ordinary.crossing.bottom)
+  }
+
+  sweep
+}
+
+spec fn covers(outer: Sweep, inner: Sweep) -> Bool {
+  outer.left <= inner.left and inner.right <= outer.right and outer.bottom <= inner.bottom
+}

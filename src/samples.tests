@@ -1,0 +1,21 @@
+import ./planner { Job }
+import ./site { Obstacle, Pane, Site }
+import ./units { Motors }
+
+pub const van = Obstacle { left: 3, right: 6, height: 2.5, name: "van" }
+pub const wall = Obstacle { left: 11.6, right: 12, height: 7, name: "wall" }
+
+// Over a van, to a place beside a wall that's too tall to be cleared.
+pub const yard = Job {
+  site: Site {
+    pane: Pane { width: 2, height: 1.5 },
+    cable: 6,
+    obstacles: [van, wall],
+    destination: 10,
+  },
+  motors: Motors { speed: 1, acceleration: 0.8, hoist_speed: 0.75, tick_ms: 20 },
+  split: :in_three,
+  clearance: 0.2,
+  shortest_cable: 0.5,
+  cable_error: 10,
+}
