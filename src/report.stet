@@ -1,0 +1,92 @@
+// The plan in words and tables. The picture uses the same wording.
+import unicode
+import ./forecast { Strike }
+import ./moves { Move }
+import ./planner { Plan, Trial }
+import ./trolley { Pulse }
+import ./units { meters }
+
+pub fn seconds(time: F64) -> Text { "{time.to_fixed(2)} s" }
+pub fn centimeters(length: F64) -> Text { "{(length * 100.0).to_fixed(1)} cm" }
+
+pub fn pulse_name(pulse: Pulse) -> Text {
+  share = ["¼", "½", "¾", "full"][pulse.lever.abs() - 1]
+  "{share} {if pulse.lever > 0 { "push" } else { "brake" }}"
+}
+
+pub fn trial_name(trial: Trial) -> Text {
+  if trial.percent == 0.0 { return "as measured" }
+  "{trial.percent.abs()}% {if trial.percent < 0.0 { "shorter" } else { "longer" }}"
+}
+
+pub fn describe_strike(strike: Strike) -> Text {
+  "hits {strike.obstacle?.title() else "the floor"} after {seconds(strike.seconds)}"
+}
+
+// The first column is aligned to the left, and the others to the right.
+fn columns(rows: [List<Text>]) -> Text {
+  alignments =
+    List.filled_by(rows[0].size, column => if column == 0 { unicode.Align.left } else { :right })
+  unicode.format_table(rows, alignments)
+}
+
+fn command_row(move: Move, name: Str, start: Int, end: Int, amount: Str) -> List<Text> {
+  [
+    name,
+    "{start}",
+    "{end}",
+    seconds(move.seconds(start)),
+    seconds(move.seconds(end - start)),
+    amount,
+  ]
+}
+
+fn commands(title: Str, move: Move) -> Text {
+  (lifted, arrived, lowered) = (move.start(:traverse), move.start(:lower), move.start(:hang))
+  var rows: List<List<Text>> = [["command", "from tick", "to tick", "at", "for", "amount"]]
+  rows.push(command_row(move, "lift", 0, lifted, meters(move.lift())))
+  for pulse in move.run.pulses().sorted_by(pulse => pulse.start) {
+    amount = "{move.run.acceleration(pulse.lever).to_fixed(4)} m/s²"
+    rows.push(
+      command_row(move, pulse_name(pulse), lifted + pulse.start, lifted + pulse.end, amount)
+    )
+  }
+
+  rows.push(command_row(move, "lower", arrived, lowered, meters(move.lowering())))
+  speed = move.run.top_speed().to_fixed(3)
+  "{title}: {seconds(move.seconds(lowered))}, at up to {speed} m/s\n{columns(rows)}"
+}
+
+fn trials(plan: Plan) -> Text {
+  var rows: List<List<Text>> = [["cable", "length", "ordinary", "timed"]]
+  for trial in plan.trials {
+    rows.push([
+      trial_name(trial),
+      "{trial.cable.to_fixed(3)} m",
+      centimeters(trial.ordinary.leftover),
+      centimeters(trial.timed.leftover),
+    ])
+  }
+
+  "Leftover sway, each way, if the cable isn't quite as measured\n{columns(rows)}"
+}
+
+pub fn describe(plan: Plan) -> Text {
+  Move { site, run, travel_height, .. } = plan.timed
+  outcome = if plan.ordinary_strike is some(strike) {
+    describe_strike(strike)
+  } else {
+    "hits nothing"
+  }
+
+  """
+    Both moves take the trolley from 0 m to {meters(site.destination)}, with the pane {meters(travel_height)} above the floor.
+    There it hangs on {meters(site.cable_at(travel_height))} of cable, and a swing takes {seconds(plan.period())}.
+    So the pulses start half a swing apart, which is {run.gap} ticks of {run.motors.tick_ms} ms.
+
+    {commands("Timed move", plan.timed)}
+    {commands("Ordinary move", plan.ordinary)}
+    {trials(plan)}
+    The timed move hits nothing. The ordinary move {outcome}.
+    """
+}
