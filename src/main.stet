@@ -2,6 +2,7 @@
 import cli
 import io
 import system
+import ./picture/page
 import ./planner { Job, Percent }
 import ./report
 import ./site { Obstacle, Pane, Site }
@@ -9,13 +10,14 @@ import ./units { Length, Limit, Motors, Position, TickMs }
 
 type PulseCount = Int where 2 <= it <= 3
 
-// Plans a crane move whose timed pushes cancel a glass pane's swing, and compares it with an
+// Plans a crane move whose timed pushes cancel a glass pane's swing, and animates it beside an
 // ordinary start and stop. Lengths are in meters, and places are measured from the pickup.
 data Options {
   cable: Length,                 // the cable's length at the pickup, from the rail to the pane
   pane: Pane,                    // the pane's size, such as 2x1.5
   to: Position,                  // where the trolley stops
   obstacles: List<Obstacle>,     // something on the floor, such as 3,6,2.5,van
+  out: cli.FileOrDash,           // where to save the animated SVG, or - to print it
   speed: Limit = 1,              // the trolley's speed limit
   acceleration: Limit = 0.8,     // the trolley's limit for pushing and braking
   hoist_speed: Limit = 0.75,     // the hoist's speed limit
@@ -31,6 +33,7 @@ Options is cli.Cli {
   pane as "--pane WIDTHxHEIGHT"
   to as "--to METERS"
   obstacles as "--obstacle LEFT,RIGHT,HEIGHT[,NAME]"
+  out as "-o --out FILE"
   speed as "--speed M/S"
   acceleration as "--acceleration M/S2"
   hoist_speed as "--hoist-speed M/S"
@@ -64,6 +67,13 @@ fn main() -> u8 {
   options = cli.read<Options>("glassmove") catch e { return cli.report(e) }
   job = options.job()
   plan = planner.plan(job) catch refusal { return report_error(1, refusal.explain(job)) }
-  Console.print(report.describe(plan))
+  picture = page.draw(plan)
+  io.save_or_print(options.out.path(), add => add(picture)) catch e {
+    return report_error(3, "{e}")
+  }
+
+  // A printed picture has standard output to itself.
+  text = report.describe(plan)
+  if options.out.file() is none { io.print_error(text) } else { Console.print(text) }
   0
 }

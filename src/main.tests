@@ -1,14 +1,42 @@
 // These tests run the real main on a simulated machine.
-import server/scenarios { CommandResult, run_command }
+import server/scenarios { CommandResult, check_all_or_nothing, read_file, run_command, write_file }
 
 fn with_tool(scene: fn()) { scenarios.run(main, autostart: false, scene) }
 
-const yard = "--cable 6 --pane 2x1.5 --to 10 --obstacle 3,6,2.5,van --obstacle 11.6,12,7,wall"
+const yard =
+  "--cable 6 --pane 2x1.5 --to 10 --obstacle 3,6,2.5,van --obstacle 11.6,12,7,wall -o a.svg"
+
+const hop = "--cable 2 --pane 1x1 --to 1"
 const yard_report: Str = embed "../test/yard.txt"
 
-test "the plan is printed" with scenarios {
+test "the plan is printed, and the picture is saved" with scenarios {
   with_tool(() => {
     expect run_command(yard) == CommandResult { stdout: yard_report }
+    expect read_file("a.svg") is some(picture) and picture.ends_with("</svg>\n")
+  })
+}
+
+test "a printed picture is the same, and the plan then goes to standard error" with scenarios {
+  with_tool(() => {
+    saved = run_command("{hop} -o a.svg")
+    printed = run_command("{hop} -o -")
+    expect read_file("a.svg") == printed.stdout and printed.stderr == saved.stdout
+  })
+}
+
+test "a picture that can't be saved exits with 3" with scenarios {
+  with_tool(() => {
+    outcome = run_command("{hop} -o missing/a.svg")
+    expect outcome.exit_code == 3
+      and outcome.stdout == ""
+      and outcome.stderr.contains("no such file")
+  })
+}
+
+test "whatever fails, the file holds the old picture or the new one" with scenarios {
+  with_tool(() => {
+    write_file("a.svg", "old")
+    check_all_or_nothing("{hop} -o a.svg")
   })
 }
 
@@ -16,7 +44,7 @@ test "each option reaches the plan" with scenarios {
   with_tool(() => {
     printed = run_command(
       "--cable 4 --pane 0.01x1 --to -8 --speed 0.5 --acceleration 0.25 --hoist-speed 0.1 --tick 100 "
-        + "--pulses 2 --cable-error 5 --clearance 1"
+        + "--pulses 2 --cable-error 5 --clearance 1 -o a.svg"
     ).stdout
     rows = printed.lines().map(line => line.words().list().join(" "))
     expect rows.has("lift 0 101 0.00 s 10.10 s 1.001 m")
@@ -38,6 +66,8 @@ test "a job with no safe plan exits with 1, and says why" with scenarios {
       stderr: "glassmove: the pane or its swing would come within 0.7 m of the wall at 11.6 m. "
         + "Leave more room, or lower --clearance\n",
     }
+
+    expect read_file("a.svg") is none
   })
 }
 

@@ -111,12 +111,18 @@ pub data WhatIf {
   only: Pulse? = none,
 }
 
+// How many steps the simulation takes in each tick.
+pub fn Move.steps_per_tick(self, extra_cable: F64 = 0.0) -> Int {
+  var shortest = hanging_at(@site, @travel_height)
+  shortest.cable += extra_cable
+  (@seconds(1) / shortest.longest_step()).ceil().to_int(1) else panic("a step takes time")
+}
+
 // Simulates the first `ticks` ticks, and visits the first pose and the one after each step.
 pub fn Move.play(self, ticks: Int, what_if: WhatIf, visit: fn(Pose)) {
   hoist = @hoist()
   cable_to_floor = F64(@site.cable_at(0)) + what_if.extra_cable
-  shortest = Pendulum { pane: @site.pane, cable: cable_to_floor - hoist.top }
-  steps = (@seconds(1) / shortest.longest_step()).ceil().to_int(1) else panic("a step takes time")
+  steps = @steps_per_tick(what_if.extra_cable)
   step_seconds = @seconds(1) / F64(steps)
 
   var pendulum = Pendulum { pane: @site.pane, cable: cable_to_floor - hoist.from }, swing = Swing {}

@@ -18,10 +18,10 @@ expect_text() {
   grep -qF -- "$2" "$1" || { echo "expected '$2' in $1, but got: $(cat "$1")"; exit 1; }
 }
 
-expect_exit 0 "$PROGRAM" --cable 6 --pane 2x1.5 --to 10 --obstacle 3,6,2.5,van --obstacle 11.6,12,7,wall
+expect_exit 0 "$PROGRAM" -o a.svg --cable 6 --pane 2x1.5 --to 10 --obstacle 3,6,2.5,van --obstacle 11.6,12,7,wall
 expect_text out 'The ordinary move hits the wall'
 
-expect_exit 1 "$PROGRAM" --cable 6 --pane 2x1.5 --to 10 --obstacle 4,5,9,tower
+expect_exit 1 "$PROGRAM" -o a.svg --cable 6 --pane 2x1.5 --to 10 --obstacle 4,5,9,tower
 expect_text err 'clearing the tower'
 
 expect_exit 0 "$PROGRAM" --help
