@@ -53,3 +53,9 @@ pub fn Footage.new(plan: Plan) -> Footage {
   still = hanging.max_by(pose => pose.sway().abs()) else panic("the sway is watched for a while")
   Footage { ticks, reel: Reel { seconds, still_at: still.seconds }, shots: [ordinary, timed] }
 }
+
+pub fn widest_sway(frames: [Pose]) -> F64 {
+  var widest = 0.0
+  for pose in frames { widest = max(widest, pose.sway().abs()) }
+  widest
+}

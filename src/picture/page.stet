@@ -3,27 +3,24 @@ import markup
 import ../planner { Plan }
 import ../report { centimeters, seconds }
 import ../units { meters }
+import ./charts
 import ./footage { Footage, Shot }
 import ./scene { Camera }
-import ./svg { Area }
+import ./svg { Area, Section, section_width }
 
 const title = "Moving glass without swing"
 const style: Html = embed "style.html"
 
 const margin = 20.0
 const padding = 18.0
-const content_width = 640.0
-const card_width = content_width + 2.0 * padding
+const card_width = section_width + 2.0 * padding
 const cards_top = 84.0
-
-// A part of a card, drawn from its own top left corner.
-data Section { height: F64, drawing: Html }
 
 fn heading(shot: Shot) -> Section {
   took = seconds(shot.move.seconds(shot.move.start(:hang)))
   name = svg.text("heading solid", 0.0, 16.0, shot.version.title)
   outcome = "takes {took}, and leaves {centimeters(shot.leftover)} of sway"
-  Section { height: 30.0, drawing: "{name}{svg.text("large end", content_width, 16.0, outcome)}" }
+  Section { height: 30.0, drawing: "{name}{svg.text("large end", section_width, 16.0, outcome)}" }
 }
 
 fn card(shot: Shot, sections: [Section]) -> Section {
@@ -52,10 +49,12 @@ fn summary(plan: Plan) -> Text {
 // Returns a whole SVG file.
 pub fn draw(plan: Plan) -> Text {
   footage = Footage(plan)
-  camera = Camera(plan.timed.site, footage, content_width)
+  camera = Camera(plan.timed.site, footage, section_width)
   cards = footage.shots.map(shot => card(shot, [
     heading(shot),
     Section { height: camera.area.height, drawing: scene.draw(camera, shot, footage.reel) },
+    charts.lever(shot.move, footage.reel),
+    charts.sway(shot, footage),
   ]))
 
   page = Area {

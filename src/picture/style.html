@@ -9,6 +9,7 @@ polyline, path { fill: none; stroke-linejoin: round }
 .title { font-size: 26px; font-weight: 700 }
 .heading { font-size: 19px; font-weight: 700 }
 .large { font-size: 15px }
+.small { font-size: 11px }
 .bold { font-weight: 700 }
 .quiet { fill: #5b6779 }
 .middle { text-anchor: middle }
@@ -29,4 +30,13 @@ polyline, path { fill: none; stroke-linejoin: round }
 .glint { stroke: #fff; stroke-width: 2; stroke-linecap: round }
 .broken { fill: #fecaca; fill-opacity: .85; stroke: #b91c1c; stroke-width: 1.5 }
 .crack { stroke: #b91c1c }
+
+.plot { fill: #f8fafc; stroke: #e2e8f0 }
+.axis { stroke: #cbd5e1 }
+.cursor { stroke: #1e293b }
+.curve { stroke: currentColor; stroke-width: 2 }
+.filled { fill: currentColor; fill-opacity: .3 }
+.stopped { opacity: .09 }
+.gate { fill: #e2e8f0; stroke: #e2e8f0; stroke-width: 8 }
+.handle { stroke: #1e293b; stroke-width: 4 }
 </style>

@@ -8,6 +8,11 @@ pub fn Area.bottom(self) -> F64 { @y + @height }
 pub fn Area.middle_x(self) -> F64 { @x + @width / 2.0 }
 pub fn Area.middle_y(self) -> F64 { @y + @height / 2.0 }
 
+// A part of a card, drawn from its own top left corner.
+pub data Section { height: F64, drawing: Html }
+
+pub const section_width = 640.0
+
 // Rounds pixels or degrees to what can be seen. Adding 0 turns -0 into 0.
 pub fn short(value: F64) -> F64 { value.round_to(2) + 0.0 }
 
@@ -27,6 +32,10 @@ pub fn polyline(class: Str, points: [(F64, F64)]) -> Html {
 
 pub fn text(class: Str, x: F64, y: F64, words: Str) -> Html {
   "<text class='{class}' x='{short(x)}' y='{short(y)}'>{words}</text>\n"
+}
+
+pub fn section_title(title: Str, remark: Str) -> Html {
+  "{text("bold", 0.0, 23.0, title)}{text("quiet end", section_width, 23.0, remark)}"
 }
 
 pub fn placed(x: F64, y: F64, content: Html) -> Html {
@@ -62,13 +71,13 @@ fn Reel.moving(
   self,
   motion: Motion,
   amounts: [F64],
-  still: Int,
+  still: F64,
   timing: Str,
   content: Html,
 ) -> Html {
   values = amounts.map(amount => motion.arguments(amount)).join(";")
   attributes = "attributeName='transform' type='{motion.transform}' {timing} values='{values}'"
-  at_rest = "{motion.transform}({motion.arguments(amounts[still])})"
+  at_rest = "{motion.transform}({motion.arguments(still)})"
   "<g transform='{at_rest}'>\n{@animation("animateTransform", attributes)}{content}</g>\n"
 }
 
@@ -77,7 +86,23 @@ pub fn Reel.glide(self, motion: Motion, frames: [F64], content: Html) -> Html {
   last = frames.size - 1
   still = (@still_at / @seconds * F64(last)).round().to_int(0, last)
     else panic("the still is one of the frames")
-  @moving(motion, frames, still, "calcMode='linear'", content)
+  @moving(motion, frames, frames[still], "calcMode='linear'", content)
+}
+
+// Moves `content` steadily to the right, by `distance` in each pass.
+pub fn Reel.slide(self, distance: F64, content: Html) -> Html {
+  @moving(:across, [0.0, distance], distance * @still_at / @seconds, "calcMode='linear'", content)
+}
+
+// From this time on, something has this amount.
+pub data Change { seconds: F64, amount: F64 }
+
+// Moves `content` in jumps. The changes are in order, and the first is at the time 0.
+pub fn Reel.jump(self, motion: Motion, changes: [Change], content: Html) -> Html {
+  still =
+    changes.last_where(change => change.seconds <= @still_at) else panic("one is at the time 0")
+  timing = @jumps_at(changes.map(change => change.seconds))
+  @moving(motion, changes.map(change => change.amount), still.amount, timing, content)
 }
 
 // Shows `content` only from one time until another.

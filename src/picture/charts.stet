@@ -1,0 +1,136 @@
+// Charts that share one time axis, with a cursor that keeps pace with the crane.
+import markup
+import ../moves { Move, Pose }
+import ../report { centimeters }
+import ./footage { Footage, Shot, widest_sway }
+import ./svg { Area, Change, Reel, Section, section_width }
+
+// In pixels: the room for a chart's title above it, and for its labels to the left.
+const title_height = 30.0
+const gutter = 76.0
+
+// How far the lever turns for each quarter of a full push.
+const degrees_per_quarter = 9.0
+
+data Chart { area: Area, reel: Reel }
+
+fn Chart.new(height: F64, reel: Reel) -> Chart {
+  Chart { area: Area { x: gutter, y: title_height, width: section_width - gutter, height }, reel }
+}
+
+fn Chart.x(self, seconds: F64) -> F64 { @area.x + @area.width * seconds / @reel.seconds }
+fn Chart.rule(self, class: Str, y: F64) -> Html { svg.line(class, @area.x, y, @area.right(), y) }
+
+fn label(y: F64, words: Str) -> Html { svg.text("small quiet end", gutter - 6.0, y + 4.0, words) }
+
+fn Chart.finish(self, title: Str, remark: Str, layers: [Html]) -> Section {
+  cursor = svg.line("cursor", @area.x, @area.y, @area.x, @area.bottom())
+  drawing = Html.join([
+    svg.section_title(title, remark),
+    svg.rect("plot", @area),
+    Html.join(layers),
+    @reel.slide(@area.width, cursor),
+  ])
+  Section { height: @area.bottom(), drawing }
+}
+
+// The lever's setting, in quarters, at the start of the move and at each end of each pulse.
+fn lever_changes(move: Move) -> List<Change> {
+  var ticks = move.run.pulses().flat_map(pulse => [pulse.start, pulse.end]).sorted()
+  ticks.dedup()
+  [Change { seconds: 0.0, amount: 0.0 }] + ticks.map(tick => Change {
+    seconds: move.seconds(move.start(:traverse) + tick),
+    amount: F64(move.run.state(tick).lever),
+  })
+}
+
+// The lever turns about the origin, and points at its chart.
+const lever_gate: Html = "<path class='gate' d='M0 0L43.7 -31.7A54 54 0 0 1 43.7 31.7Z'/>"
+const lever_handle: Html = """
+  <path class='handle' d='M0 0H51'/><circle class='knob solid' cx='51' r='8'/>
+  <circle class='steel' r='6'/>
+  """
+
+pub fn lever(move: Move, reel: Reel) -> Section {
+  chart = Chart(72.0, reel)
+  neutral = chart.area.middle_y()
+  changes = lever_changes(move)
+  var points = List<(F64, F64)>(), y = neutral
+  for change in changes {
+    points.push((chart.x(change.seconds), y))
+    y = neutral - 7.5 * change.amount
+    points.push((chart.x(change.seconds), y))
+  }
+
+  points.push((chart.area.right(), y))
+
+  turns = changes.map(change => Change { ..change, amount: -degrees_per_quarter * change.amount })
+  full = move.run.acceleration(4).abs().to_fixed(3)
+  remark = "a full push is {full} m/s², and the limit is {move.run.motors.acceleration}"
+  chart.finish("Control lever", remark, [
+    chart.rule("axis", neutral),
+    svg.text("small quiet end", chart.area.right() - 5.0, chart.area.y + 14.0, "push"),
+    svg.text("small quiet end", chart.area.right() - 5.0, chart.area.bottom() - 6.0, "brake"),
+    svg.polyline("curve filled", points),
+    svg.placed(8.0, neutral, "{lever_gate}{reel.jump(:turn, turns, lever_handle)}"),
+  ])
+}
+
+// Where there are many frames to a pixel, keeps only those that sway furthest each way.
+fn thin_out(frames: [Pose], columns: Int) -> List<Pose> {
+  var kept = List<Pose>()
+  for chunk in frames.chunks(frames.size.ceil_div(columns)) {
+    low = chunk.find_min_by(pose => pose.sway()) else panic("a chunk isn't empty")
+    high = chunk.find_max_by(pose => pose.sway()) else panic("a chunk isn't empty")
+    kept.push(chunk[min(low, high)])
+    if low != high { kept.push(chunk[max(low, high)]) }
+  }
+
+  kept
+}
+
+// Draws a sway about the line `plumb`, with `scale` pixels to the meter. Up is ahead of the
+// trolley.
+fn Chart.wave(self, class: Str, move: Move, frames: [Pose], plumb: F64, scale: F64) -> Html {
+  ahead = F64(move.site.destination).sign()
+  points =
+    thin_out(frames, 600).map(pose => (@x(pose.seconds), plumb - ahead * pose.sway() * scale))
+  "{@rule("axis", plumb)}{svg.polyline(class, points)}"
+}
+
+fn Chart.time_axis(self) -> Html {
+  interval = [1, 2, 5, 10, 20, 60, 120, 300, 600].first_where(
+    each => @reel.seconds <= 9.0 * F64(each)
+  ) else panic("a move takes at most an hour")
+  var drawn: Html = "", second = 0
+  while F64(second) <= @reel.seconds {
+    x = @x(F64(second))
+    drawn.add(svg.line("axis", x, @area.bottom(), x, @area.bottom() + 4.0))
+    drawn.add(svg.text("small quiet middle", x, @area.bottom() + 16.0, "{second} s"))
+    second += interval
+  }
+
+  drawn
+}
+
+// Both moves' charts have the same scale.
+pub fn sway(shot: Shot, footage: Footage) -> Section {
+  chart = Chart(104.0, footage.reel)
+  area = chart.area
+  widest = max(widest_sway(footage.shots[0].frames), widest_sway(footage.shots[1].frames))
+  (plumb, reach) = (area.y + 58.0, 40.0)
+  stopped = chart.x(shot.move.seconds(shot.move.start(:lower)))
+  leftover = "leftover sway ±{centimeters(shot.leftover)}"
+  var section = chart.finish("The pane's sway", "in the shaded part, the trolley has stopped", [
+    svg.rect("stopped solid", Area { ..area, x: stopped, width: area.right() - stopped }),
+    svg.text("bold solid end", area.right() - 5.0, area.y + 14.0, leftover),
+    label(plumb - reach, centimeters(widest)),
+    label(plumb - reach + 12.0, "ahead"),
+    label(plumb, "straight"),
+    label(plumb + reach, "behind"),
+    chart.wave("curve", shot.move, shot.frames, plumb, reach / widest),
+    chart.time_axis(),
+  ])
+  section.height += 18.0
+  section
+}

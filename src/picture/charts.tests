@@ -1,0 +1,25 @@
+import ../planner
+import ../samples { yard }
+import ./footage { record }
+
+test "the lever jumps at the plan's own ticks" {
+  changes = lever_changes(planner.plan(yard).ordinary)
+  expect changes.map(change => (change.seconds, change.amount))
+    == [(0.0, 0.0), (3.76, 4.0), (5.02, 0.0), (13.76, -4.0), (15.02, 0.0)]
+}
+
+test "pulses that overlap make a staircase" {
+  var job = yard
+  job.motors.acceleration = 0.2
+  expect lever_changes(planner.plan(job).timed).map(change => change.amount)
+    == [0.0, 1.0, 3.0, 4.0, 3.0, 1.0, 0.0, -1.0, -3.0, -4.0, -3.0, -1.0, 0.0]
+}
+
+test "thinning a wave keeps its peaks and its order" {
+  move = planner.plan(yard).ordinary
+  frames = record(move, move.watched_until())
+  kept = thin_out(frames, 7)
+  expect kept.size <= 14 and widest_sway(kept) == widest_sway(frames)
+  for index in 1..kept.size { expect kept[index - 1].seconds < kept[index].seconds }
+  expect thin_out(frames, frames.size) == frames
+}
