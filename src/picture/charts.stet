@@ -1,8 +1,8 @@
 // Charts that share one time axis, with a cursor that keeps pace with the crane.
 import markup
-import ../moves { Move, Pose }
-import ../report { centimeters }
-import ./footage { Footage, Shot, widest_sway }
+import ../moves { Move, Pose, WhatIf }
+import ../report { centimeters, pulse_name }
+import ./footage { Footage, Shot, record, widest_sway }
 import ./svg { Area, Change, Reel, Section, section_width }
 
 // In pixels: the room for a chart's title above it, and for its labels to the left.
@@ -96,6 +96,28 @@ fn Chart.wave(self, class: Str, move: Move, frames: [Pose], plumb: F64, scale: F
   points =
     thin_out(frames, 600).map(pose => (@x(pose.seconds), plumb - ahead * pose.sway() * scale))
   "{@rule("axis", plumb)}{svg.polyline(class, points)}"
+}
+
+// A row for each pulse, as tall as its share, with the swing that it would start if it were alone.
+// This is what shows why the timed pulses cancel: one's crests are above the next one's troughs.
+pub fn pulse_swings(move: Move, footage: Footage) -> Section {
+  quarter_height = 18.0
+  pulses = move.run.pulses()
+  chart = Chart(quarter_height * F64(pulses.sum(pulse => pulse.lever.abs())), footage.reel)
+  var layers = List<Html>(), y = chart.area.y
+  for pulse in pulses {
+    height = quarter_height * F64(pulse.lever.abs())
+    x = chart.x(move.seconds(move.start(:traverse) + pulse.start))
+    width = chart.x(move.seconds(move.start(:traverse) + pulse.end)) - x
+    frames = record(move, footage.ticks, WhatIf { only: pulse })
+    (plumb, scale) = (y + height / 2.0, 0.46 * height / widest_sway(frames))
+    layers.push(svg.rect("pulse solid", Area { x, y, width, height }))
+    layers.push(label(plumb, pulse_name(pulse)))
+    layers.push(chart.wave("alone", move, frames, plumb, scale))
+    y += height
+  }
+
+  chart.finish("Each pulse starts a swing of its own", "add them up to get the sway below", layers)
 }
 
 fn Chart.time_axis(self) -> Html {

@@ -1,6 +1,5 @@
 import ../planner
 import ../samples { yard }
-import ./footage { record }
 
 test "the lever jumps at the plan's own ticks" {
   changes = lever_changes(planner.plan(yard).ordinary)
@@ -22,4 +21,11 @@ test "thinning a wave keeps its peaks and its order" {
   expect kept.size <= 14 and widest_sway(kept) == widest_sway(frames)
   for index in 1..kept.size { expect kept[index - 1].seconds < kept[index].seconds }
   expect thin_out(frames, frames.size) == frames
+}
+
+test "each pulse gets a wave, and both charts are as tall" {
+  footage = Footage(planner.plan(yard))
+  sections = footage.shots.map(shot => pulse_swings(shot.move, footage))
+  expect sections.map(section => section.drawing.text().count("class='alone'")) == [2, 6]
+  expect sections[0].height == sections[1].height
 }

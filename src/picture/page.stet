@@ -3,6 +3,7 @@ import markup
 import ../planner { Plan }
 import ../report { centimeters, seconds }
 import ../units { meters }
+import ./captions
 import ./charts
 import ./footage { Footage, Shot }
 import ./scene { Camera }
@@ -53,7 +54,9 @@ pub fn draw(plan: Plan) -> Text {
   cards = footage.shots.map(shot => card(shot, [
     heading(shot),
     Section { height: camera.area.height, drawing: scene.draw(camera, shot, footage.reel) },
+    captions.draw(shot, footage.reel),
     charts.lever(shot.move, footage.reel),
+    charts.pulse_swings(shot.move, footage),
     charts.sway(shot, footage),
   ]))
 

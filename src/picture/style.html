@@ -12,6 +12,7 @@ polyline, path { fill: none; stroke-linejoin: round }
 .small { font-size: 11px }
 .bold { font-weight: 700 }
 .quiet { fill: #5b6779 }
+.alarm { fill: #b91c1c }
 .middle { text-anchor: middle }
 .end { text-anchor: end }
 .sideways { writing-mode: vertical-rl }
@@ -37,6 +38,8 @@ polyline, path { fill: none; stroke-linejoin: round }
 .curve { stroke: currentColor; stroke-width: 2 }
 .filled { fill: currentColor; fill-opacity: .3 }
 .stopped { opacity: .09 }
+.pulse { opacity: .3 }
+.alone { stroke: #334155; stroke-width: 1.3 }
 .gate { fill: #e2e8f0; stroke: #e2e8f0; stroke-width: 8 }
 .handle { stroke: #1e293b; stroke-width: 4 }
 </style>

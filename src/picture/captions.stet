@@ -1,0 +1,62 @@
+// The running commentary under a crane.
+import markup
+import ../report { centimeters, describe_strike }
+import ../units { meters }
+import ./footage { Shot, Version }
+import ./svg { Reel, Section, section_width }
+
+type Phase = pushing | coasting | braking
+
+table commentary(version: Version, phase: Phase) -> Str {
+  :ordinary | :pushing  => "One push. The trolley sets off, and the pane lags behind."
+  :ordinary | :coasting => "The speed is steady, but nothing takes out the swing from that push."
+  :ordinary | :braking  => "One brake. It starts a second swing, on top of the first."
+  :timed    | :pushing  => "Smaller pushes, half a swing apart. Their swings work against each other."
+  :timed    | :coasting => "The swings have canceled, and the pane rides along under the trolley."
+  :timed    | :braking  => "The brakes are timed in the same way, so their swings cancel too."
+}
+
+data Caption { from: F64, until: F64, words: Text }
+
+fn script(shot: Shot, reel: Reel) -> List<Caption> {
+  move = shot.move
+  pulses = move.run.pulses()
+  (last_push, first_brake) = (pulses[pulses.size / 2 - 1], pulses[pulses.size / 2])
+  lifted = move.start(:traverse)
+  cues: List<(Int, Text)> = [
+    (0, "First a lift of {meters(move.lift())}, to clear all that's on the way."),
+    (lifted, commentary(shot.version, :pushing)),
+    (lifted + min(last_push.end, first_brake.start), commentary(shot.version, :coasting)),
+    (lifted + first_brake.start, commentary(shot.version, :braking)),
+    (move.start(:lower), "The trolley has stopped, and the hoist lowers the pane."),
+    (
+      move.start(:hang),
+      "Whatever swing wasn't canceled just goes on: {centimeters(shot.leftover)} each way.",
+    ),
+  ]
+
+  var captions = List<Caption>()
+  for index, (tick, words) in cues {
+    from = move.seconds(tick)
+    until = if cues.get(index + 1) is some((next, _)) { move.seconds(next) } else { reel.seconds }
+    if from < until { captions.push(Caption { from, until, words }) }
+  }
+
+  captions
+}
+
+pub fn draw(shot: Shot, reel: Reel) -> Section {
+  middle = section_width / 2.0
+  var drawing = Html.join(script(shot, reel).map(caption => {
+    reel.during(caption.from, caption.until, svg.text("large middle", middle, 20.0, caption.words))
+  }))
+
+  if shot.strike is some(strike) {
+    words = "It {describe_strike(strike)}! Its swing is drawn as if nothing were in the way."
+    drawing.add(
+      reel.during(strike.seconds, reel.seconds, svg.text("alarm middle", middle, 37.0, words))
+    )
+  }
+
+  Section { height: 36.0, drawing }
+}
