@@ -8,6 +8,7 @@ import ./charts
 import ./footage { Footage, Shot }
 import ./scene { Camera }
 import ./svg { Area, Section, section_width }
+import ./trial_bars
 
 const title = "Moving glass without swing"
 const style: Html = embed "style.html"
@@ -58,6 +59,7 @@ pub fn draw(plan: Plan) -> Text {
     charts.lever(shot.move, footage.reel),
     charts.pulse_swings(shot.move, footage),
     charts.sway(shot, footage),
+    trial_bars.draw(plan.trials, shot.version),
   ]))
 
   page = Area {
