@@ -9,6 +9,18 @@ import ./units { meters }
 pub fn seconds(time: F64) -> Text { "{time.to_fixed(2)} s" }
 pub fn centimeters(length: F64) -> Text { "{(length * 100.0).to_fixed(1)} cm" }
 
+// Keeps at least four figures, so that even a tiny push can be followed from the printed plan.
+fn acceleration(amount: F64) -> Text {
+  magnitude = amount.abs().log10().floor().to_int() else panic("a pulse is never zero")
+  "{amount.to_fixed(max(4, 3 - magnitude))} m/s²"
+}
+
+test acceleration {
+  12.5          => "12.5000 m/s²"
+  -0.198413     => "-0.1984 m/s²"
+  0.00024985123 => "0.0002499 m/s²"
+}
+
 pub fn pulse_name(pulse: Pulse) -> Text {
   share = ["¼", "½", "¾", "full"][pulse.lever.abs() - 1]
   "{share} {if pulse.lever > 0 { "push" } else { "brake" }}"
@@ -46,7 +58,7 @@ fn commands(title: Str, move: Move) -> Text {
   var rows: List<List<Text>> = [["command", "from tick", "to tick", "at", "for", "amount"]]
   rows.push(command_row(move, "lift", 0, lifted, meters(move.lift())))
   for pulse in move.run.pulses().sorted_by(pulse => pulse.start) {
-    amount = "{move.run.acceleration(pulse.lever).to_fixed(4)} m/s²"
+    amount = acceleration(move.run.acceleration(pulse.lever))
     rows.push(
       command_row(move, pulse_name(pulse), lifted + pulse.start, lifted + pulse.end, amount)
     )
@@ -83,6 +95,7 @@ pub fn describe(plan: Plan) -> Text {
     Both moves take the trolley from 0 m to {meters(site.destination)}, with the pane {meters(travel_height)} above the floor.
     There it hangs on {meters(site.cable_at(travel_height))} of cable, and a swing takes {seconds(plan.period())}.
     So the pulses start half a swing apart, which is {run.gap} ticks of {run.motors.tick_ms} ms.
+    Any pulses that overlap add up.
 
     {commands("Timed move", plan.timed)}
     {commands("Ordinary move", plan.ordinary)}

@@ -1,6 +1,7 @@
 Both moves take the trolley from 0 m to 10 m, with the pane 2.813 m above the floor.
 There it hangs on 3.187 m of cable, and a swing takes 4.05 s.
 So the pulses start half a swing apart, which is 101 ticks of 20 ms.
+Any pulses that overlap add up.
 
 Timed move: 22.56 s, at up to 1.000 m/s
 command  from tick  to tick       at     for        amount
