@@ -139,7 +139,11 @@ fn Chart.time_axis(self) -> Html {
 pub fn sway(shot: Shot, footage: Footage) -> Section {
   chart = Chart(104.0, footage.reel)
   area = chart.area
-  widest = max(widest_sway(footage.shots[0].frames), widest_sway(footage.shots[1].frames))
+  var widest = 0.0
+  for each in footage.shots {
+    widest = max(widest, max(each.leftover, widest_sway(each.frames)))
+  }
+
   (plumb, reach) = (area.y + 58.0, 40.0)
   stopped = chart.x(shot.move.seconds(shot.move.start(:lower)))
   leftover = "leftover sway ±{centimeters(shot.leftover)}"
