@@ -16,3 +16,28 @@
 4. Both moves start at rest at the pickup, and stop at rest exactly at my destination.
 5. The timed pushes really cancel the swing, and the sway that I'm shown is what a pendulum would do.
 6. The picture shows the same moves as the printed plan.
+
+## Other rules
+- The pane starts on the tallest thing under its middle. It ends hanging `--clearance` above what's
+  under its middle at the destination, so that its leftover sway can be seen.
+- The lever commands acceleration, and not speed. Three pulses get ¼, ½ and ¼ of a full push, and two
+  get ½ each. A full push is the limit, or as much less as it takes to fit whole ticks.
+- The hoist starts and stops at once, and only runs while the trolley is still.
+- A wrong cable is off by a share of its length during the traverse: all and half of `--cable-error`,
+  each way. It changes the swing but not the pane's heights, which count from where the pane stood.
+- Leftover sway is how far the middle of the pane goes each way, once it has been lowered.
+- An ordinary pane that hits something is drawn cracked, and swings on as if nothing were there.
+  Only its first hit, on the measured cable, is reported.
+- A job is refused, and no file is written, if:
+  - the destination is the pickup, or the pane would start inside an obstacle
+  - the lift would leave less than `--shortest-cable`
+  - the timed pane would come within `--clearance` of something that it can't be lifted over or is
+    lowered beside, or would knock a corner as it's lowered
+  - a tick is longer than a quarter of a swing
+  - either move would slacken the cable or swing the pane up to the rail
+  - the animation would last more than an hour
+- Lengths, places and motor limits have up to three decimals, and go up to 1000. A length is at least
+  0.01 m.
+- With `-o -`, the picture goes to standard output and the plan to standard error.
+- The animation runs in real time and repeats. A viewer that can't animate shows the widest leftover
+  sway.
