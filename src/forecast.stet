@@ -118,10 +118,10 @@ pub fn first_strike(move: Move, extra_cable: F64 = 0.0) -> Strike? {
 
 fn strike_at(pose: Pose, obstacles: [Obstacle]) -> Strike? {
   outline = Outline(pose)
-  if outline.bounds().bottom < -resting_depth {
-    return Strike { seconds: pose.seconds, obstacle: none }
-  }
+  bottom = outline.bounds().bottom
+  if bottom < -resting_depth { return Strike { seconds: pose.seconds, obstacle: none } }
 
-  obstacle = try obstacles.first_where(obstacle => outline.overlaps(obstacle))
+  // The pane is usually above everything, and that's the quickest thing to test.
+  obstacle = try obstacles.first_where(each => bottom < F64(each.height) and outline.overlaps(each))
   Strike { seconds: pose.seconds, obstacle }
 }
