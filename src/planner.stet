@@ -79,6 +79,14 @@ pub fn Refusal.explain(self, job: Job) -> Text {
 pub fn plan(job: Job) -> Plan {
   claim if succeeds { is_for(job, result.timed) and is_for(job, result.ordinary) }
   claim if succeeds {
+    result.timed.run.split == job.split and result.ordinary.run.split == :whole
+  }
+
+  claim if succeeds { result.ordinary.travel_height == result.timed.travel_height }
+  claim if succeeds { is_above_both_ends(job, result.timed.travel_height) }
+  claim if succeeds { job.site.cable - result.timed.lift() >= job.shortest_cable }
+  claim if succeeds { starts_clear(job.site) }
+  claim if succeeds {
     every trial in result.trials {
       keeps_clear(trial.timed.crossing, job.site.obstacles, job.clearance)
     }
@@ -91,6 +99,10 @@ pub fn plan(job: Job) -> Plan {
   var height = job.site.pickup_height()
   var sweep = still_sweep(job.site, job.site.destination)
   loop {
+    invariant is_above_both_ends(job, height)
+      or (height == job.site.pickup_height()
+        and sweep == still_sweep(job.site, job.site.destination))
+
     height += sweep.missing_height(obstacles, job.clearance) else panic("the pane is still too low")
     check_lift(job, height, sweep)
 
@@ -107,7 +119,24 @@ pub fn plan(job: Job) -> Plan {
 }
 
 spec fn is_for(job: Job, move: Move) -> Bool {
-  move.run.destination == job.site.destination and move.run.motors == job.motors
+  move.site == job.site
+    and move.run.destination == job.site.destination
+    and move.run.motors == job.motors
+    and move.end_height == job.site.landing_height() + job.clearance
+}
+
+// The hoist goes up to this height, and then down from it.
+spec fn is_above_both_ends(job: Job, height: Meters) -> Bool {
+  height >= max(job.site.pickup_height(), job.site.landing_height()) + job.clearance
+}
+
+// Whatever is taller than the pane's lower edge at the pickup is to one side of it.
+spec fn starts_clear(site: Site) -> Bool {
+  every obstacle in site.obstacles {
+    obstacle.height <= site.pickup_height()
+      or 2 * obstacle.left >= site.pane.width
+      or 2 * obstacle.right <= -site.pane.width
+  }
 }
 
 // What the pane would sweep if it slid from the pickup to `place`, with no lift and no swing.
@@ -121,6 +150,8 @@ fn still_sweep(site: Site, place: Meters) -> Sweep {
 }
 
 fn check_pickup(site: Site) {
+  claim succeeds == starts_clear(site)
+
   standing = still_sweep(site, 0)
   if standing.tallest_near(site.obstacles, 0) is some(tallest)
       and tallest.height > standing.bottom {
@@ -153,6 +184,9 @@ fn check_landing(job: Job, sweep: Sweep) {
 
 fn move_at(job: Job, travel_height: Meters, split: Split) -> Move {
   claim if succeeds { is_for(job, result) }
+  claim if succeeds {
+    result.travel_height == travel_height and result.run.split == split
+  }
 
   period = moves.hanging_at(job.site, travel_height).period()
   half_swing = period / 2.0 / job.motors.seconds(1)

@@ -75,6 +75,22 @@ test "a lift that the hoist can't make is refused, even if only the swing calls 
   expect plan_with(job => job.shortest_cable = 3.1) succeeds
 }
 
+test "the lift may leave exactly the shortest cable, counted from where the pane stood" {
+  var job = yard
+  job.site.obstacles.push(Obstacle { left: -2, right: 2, height: 1 })
+  job.shortest_cable = job.site.cable - plan(job).timed.lift()
+  expect job.shortest_cable > 4
+  expect plan(job) succeeds
+  job.shortest_cable += 0.001
+  expect plan(job) fails :lift_too_high(_, _)
+}
+
+test "the pane may start right against something, and is lifted over it" {
+  post =
+    each(Obstacle { left: 1, right: 2, height: 3 }, Obstacle { left: -2, right: -1, height: 3 })
+  expect plan_with(job => job.site.obstacles.push(post)).timed.travel_height > 3.2
+}
+
 test "motors that can't be planned for are refused" {
   racing = Motors { ..yard.motors, speed: 100, acceleration: 30 }
   expect plan_with(job => job.motors.tick_ms = 1100) fails :tick_too_long(_)

@@ -15,6 +15,15 @@ pub data Site {
 
 // The height at which the pane stands when its middle is at `place`.
 fn Site.support(self, place: Position) -> Meters {
+  claim result >= 0
+  claim every obstacle in @obstacles {
+    if obstacle.left < place < obstacle.right { obstacle.height <= result }
+  }
+
+  claim result == 0 or any obstacle in @obstacles {
+    obstacle.left < place < obstacle.right and obstacle.height == result
+  }
+
   var height: Meters = 0
   for obstacle in @obstacles {
     if obstacle.left < place < obstacle.right { height = max(height, obstacle.height) }
