@@ -29,6 +29,21 @@ pub spec fn keeps_clear(sweep: Sweep, obstacles: [Obstacle], clearance: Length) 
   }
 }
 
+// The sweep stays above the `ground` that it's lowered toward, and at least `clearance` to one side
+// of everything that's taller.
+pub spec fn lands_clear(
+  sweep: Sweep,
+  obstacles: [Obstacle],
+  ground: Meters,
+  clearance: Length,
+) -> Bool {
+  sweep.bottom > ground and every obstacle in obstacles {
+    obstacle.height <= ground
+      or obstacle.left - sweep.right >= clearance
+      or sweep.left - obstacle.right >= clearance
+  }
+}
+
 // How much higher the sweep has to be, or none if it's high enough.
 pub fn Sweep.missing_height(self, obstacles: [Obstacle], clearance: Length) -> Meters? {
   claim (result is none) == keeps_clear(self, obstacles, clearance)
@@ -44,6 +59,16 @@ pub fn Sweep.missing_height(self, obstacles: [Obstacle], clearance: Length) -> M
   if missing > 0 { missing } else { none }
 }
 
+pub spec fn reaches(sweep: Sweep, x: Meters, y: Meters) -> Bool {
+  sweep.left <= x <= sweep.right and y >= sweep.bottom
+}
+
+pub spec fn is_in_the_open(obstacles: [Obstacle], x: Meters, y: Meters) -> Bool {
+  y > 0 and every obstacle in obstacles {
+    x < obstacle.left or x > obstacle.right or y > obstacle.height
+  }
+}
+
 // No point that the pane may reach is in an obstacle, on its surface or on the floor.
 pub proof fn a_clear_sweep_touches_nothing(
   sweep: Sweep,
@@ -53,9 +78,6 @@ pub proof fn a_clear_sweep_touches_nothing(
   y: Meters,
 ) {
   require keeps_clear(sweep, obstacles, clearance)
-  require sweep.left <= x <= sweep.right and y >= sweep.bottom
-  claim y > 0
-  claim every obstacle in obstacles {
-    x < obstacle.left or x > obstacle.right or y > obstacle.height
-  }
+  require reaches(sweep, x, y)
+  claim is_in_the_open(obstacles, x, y)
 }

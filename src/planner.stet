@@ -1,5 +1,5 @@
 // Plans a job's timed move, and an ordinary one to compare it with.
-import ./clearance { Sweep, keeps_clear }
+import ./clearance { Sweep, is_in_the_open, keeps_clear, lands_clear, reaches }
 import ./forecast { Forecast, Strike }
 import ./moves { Move }
 import ./site { Obstacle, Site }
@@ -77,6 +77,7 @@ pub fn Refusal.explain(self, job: Job) -> Text {
 // Finds a low travel height that's safe. The height sets the swing's period, which sets the pulses,
 // which set the swing, so this raises it by what's missing until nothing is.
 pub fn plan(job: Job) -> Plan {
+  // Both moves do this job, with one lift that the hoist can make.
   claim if succeeds { is_for(job, result.timed) and is_for(job, result.ordinary) }
   claim if succeeds {
     result.timed.run.split == job.split and result.ordinary.run.split == :whole
@@ -85,11 +86,15 @@ pub fn plan(job: Job) -> Plan {
   claim if succeeds { result.ordinary.travel_height == result.timed.travel_height }
   claim if succeeds { is_above_both_ends(job, result.timed.travel_height) }
   claim if succeeds { job.site.cable - result.timed.lift() >= job.shortest_cable }
-  claim if succeeds { starts_clear(job.site) }
+
+  // What's predicted is predicted of these very moves, and it's safe on every cable.
   claim if succeeds {
-    every trial in result.trials {
-      keeps_clear(trial.timed.crossing, job.site.obstacles, job.clearance)
-    }
+    tries_each_cable(result.trials, result.timed, result.ordinary, job.cable_error)
+      and identical(result.ordinary_strike, forecast.first_strike(result.ordinary))
+  }
+
+  claim if succeeds {
+    starts_clear(job.site) and every trial in result.trials { is_safe(job, trial) }
   }
 
   if job.site.destination == 0 { fail Refusal.goes_nowhere }
@@ -118,6 +123,18 @@ pub fn plan(job: Job) -> Plan {
   }
 }
 
+// The report says that the timed move hits nothing. So on any of the cables, no point that it's
+// predicted to reach is on the floor, in an obstacle or on its surface.
+pub proof fn the_timed_move_hits_nothing(job: Job, x: Meters, y: Meters) {
+  claim if plan(job) returns made {
+    every trial in made.trials {
+      if reaches(trial.timed.crossing, x, y) or reaches(trial.timed.landing, x, y) {
+        is_in_the_open(job.site.obstacles, x, y)
+      }
+    }
+  }
+}
+
 spec fn is_for(job: Job, move: Move) -> Bool {
   move.site == job.site
     and move.run.destination == job.site.destination
@@ -128,6 +145,33 @@ spec fn is_for(job: Job, move: Move) -> Bool {
 // The hoist goes up to this height, and then down from it.
 spec fn is_above_both_ends(job: Job, height: Meters) -> Bool {
   height >= max(job.site.pickup_height(), job.site.landing_height()) + job.clearance
+}
+
+// Each trial is what these two moves would do on its own cable, and no cable is left out. The
+// shares are written out again, so that a slip in `trial_shares` is noticed.
+spec fn tries_each_cable(trials: [Trial], timed: Move, ordinary: Move, error: Percent) -> Bool {
+  cable = F64(timed.site.cable_at(timed.travel_height))
+  shares = [-1.0, -0.5, 0.0, 0.5, 1.0]
+  trials.size == 5 and every index in 0..5 {
+    trial = trials[index]
+    extra = cable * trial.percent / 100.0
+    identical(trial.percent, shares[index] * F64(error))
+      and identical(trial.cable, cable + extra)
+      and forecast.predict(timed, extra) returns timed_forecast
+      and identical(trial.timed, timed_forecast)
+      and forecast.predict(ordinary, extra) returns ordinary_forecast
+      and identical(trial.ordinary, ordinary_forecast)
+  }
+}
+
+// The timed pane keeps its distance as it crosses and as it's lowered. The ordinary one crosses as
+// far above the same things, but nothing is promised of how far it swings to either side.
+spec fn is_safe(job: Job, trial: Trial) -> Bool {
+  obstacles = job.site.obstacles
+  ordinary_dip = Sweep { ..trial.timed.crossing, bottom: trial.ordinary.crossing.bottom }
+  keeps_clear(trial.timed.crossing, obstacles, job.clearance)
+    and keeps_clear(ordinary_dip, obstacles, job.clearance)
+    and lands_clear(trial.timed.landing, obstacles, job.site.landing_height(), job.clearance)
 }
 
 // Whatever is taller than the pane's lower edge at the pickup is to one side of it.
@@ -173,6 +217,8 @@ fn check_lift(job: Job, height: Meters, sweep: Sweep) {
 }
 
 fn check_landing(job: Job, sweep: Sweep) {
+  claim succeeds == lands_clear(sweep, job.site.obstacles, job.site.landing_height(), job.clearance)
+
   ground = job.site.landing_height()
   if sweep.tallest_near(job.site.obstacles, job.clearance) is some(tallest)
       and tallest.height > ground {
@@ -205,6 +251,8 @@ fn move_at(job: Job, travel_height: Meters, split: Split) -> Move {
 }
 
 fn try_cables(timed: Move, ordinary: Move, cable_error: Percent) -> List<Trial> {
+  claim if succeeds { tries_each_cable(result, timed, ordinary, cable_error) }
+
   cable = F64(timed.site.cable_at(timed.travel_height))
   trial_shares.map(share => {
     percent = share * F64(cable_error)
@@ -223,7 +271,9 @@ fn try_cables(timed: Move, ordinary: Move, cable_error: Percent) -> List<Trial> 
 // Covers each timed traverse, and goes as low as a corner dips in an ordinary one. So one lift
 // takes both moves over whatever is on the way.
 fn swept_by(trials: [Trial]) -> Sweep {
-  claim every trial in trials { covers(result, trial.timed.crossing) }
+  claim every trial in trials {
+    covers(result, trial.timed.crossing) and result.bottom <= trial.ordinary.crossing.bottom
+  }
 
   var sweep = trials[0].timed.crossing
   for trial in trials {
