@@ -114,12 +114,17 @@ pub fn plan(job: Job) -> Plan {
     timed = move_at(job, height, job.split)
     ordinary = move_at(job, height, :whole)
     trials = try_cables(timed, ordinary, job.cable_error)
-    sweep = swept_by(trials)
-    if sweep.missing_height(obstacles, job.clearance) is none {
+    swept = swept_by(trials)
+    missing = swept.missing_height(obstacles, job.clearance) else {
       for trial in trials { check_landing(job, trial.timed.landing) }
       ordinary_strike = forecast.first_strike(ordinary)
-      return Plan { timed, ordinary, trials, sweep, ordinary_strike }
+      return Plan { timed, ordinary, trials, sweep: swept, ordinary_strike }
     }
+
+    // A try that dips too low won't be the plan, so how wide it swings mustn't get the job refused.
+    dipped = Sweep { ..sweep, bottom: swept.bottom }
+    dips_too_low = dipped.missing_height(obstacles, job.clearance) is not none
+    sweep = if dips_too_low and not can_lift_to(job, height + missing) { dipped } else { swept }
   }
 }
 
@@ -203,10 +208,12 @@ fn check_pickup(site: Site) {
   }
 }
 
-fn check_lift(job: Job, height: Meters, sweep: Sweep) {
-  site = job.site
-  if site.cable_at(height) >= job.shortest_cable { return }
+fn can_lift_to(job: Job, height: Meters) -> Bool { job.site.cable_at(height) >= job.shortest_cable }
 
+fn check_lift(job: Job, height: Meters, sweep: Sweep) {
+  if can_lift_to(job, height) { return }
+
+  site = job.site
   over = sweep.tallest_near(site.obstacles, job.clearance)
   route = still_sweep(site, site.destination)
   if over is some(tallest) and route.tallest_near([tallest], 0) is none {

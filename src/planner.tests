@@ -38,6 +38,21 @@ test "the pane is lifted above a post that only its swing would come near" {
   expect plan(job).timed.travel_height < 0.3
 }
 
+test "a wall that only a try at a lower height would come near doesn't stop the job" {
+  var job = Job { ..yard, split: :in_two, cable_error: 2 }
+  job.site = Site {
+    pane: Pane { width: 0.5, height: 3.5 },
+    cable: 7,
+    obstacles: [],
+    destination: 7.5,
+  }
+
+  job.motors = Motors { speed: 0.5, acceleration: 0.2, hoist_speed: 0.6, tick_ms: 10 }
+  in_the_open = plan(job)
+  job.site.obstacles.push(Obstacle { left: 7.965, right: 30, height: 20 })
+  expect plan(job).trials == in_the_open.trials
+}
+
 test "the pane goes from the top of a truck to the top of a scaffold" {
   var job = yard
   job.site.obstacles = [
