@@ -1,4 +1,5 @@
-import ./moves { WhatIf }
+import math { pi }
+import ./moves { Stage, WhatIf }
 import ./samples { van, wall, yard }
 import ./site { Pane }
 
@@ -122,12 +123,10 @@ test "a leftover sway that would knock a corner is refused" {
   }) fails :sways_into_landing
 }
 
-// Follows points all around the pane's edge, with none of the planner's geometry, and expects each
-// to stay above the floor and above any obstacle that it's over.
-fn expect_no_contact(move: Move, extra_cable: F64, ticks: Int, obstacles: [Obstacle]) {
+// Follows points all around the pane's edge, with none of the planner's geometry.
+fn trace_edge(move: Move, extra_cable: F64, ticks: Int, visit: fn(Stage, F64, F64)) {
   (width, height) = (F64(move.site.pane.width), F64(move.site.pane.height))
   rail = F64(move.site.rail_height()) + extra_cable
-  var contacts = 0
   move.play(ticks, WhatIf { extra_cable }, pose => {
     if pose.stage is :lift { return }
     (sin, cos) = (pose.angle.sin(), pose.angle.cos())
@@ -135,13 +134,75 @@ fn expect_no_contact(move: Move, extra_cable: F64, ticks: Int, obstacles: [Obsta
       along = pose.pendulum.cable + down * height
       x = pose.trolley + along * sin + across * width * cos
       y = rail - along * cos + across * width * sin
-      is_inside =
-        obstacles.any(each => F64(each.left) <= x <= F64(each.right) and y <= F64(each.height))
-      if y <= 0.0 or is_inside { contacts += 1 }
+      visit(pose.stage, x, y)
     }
   })
+}
 
-  expect contacts == 0
+// The point is at least `gap` above the floor, and that far above or beside each obstacle.
+fn has_gap(x: F64, y: F64, obstacles: [Obstacle], gap: F64) -> Bool {
+  y >= gap and obstacles.all(each => {
+    y - F64(each.height) >= gap or F64(each.left) - x >= gap or x - F64(each.right) >= gap
+  })
+}
+
+// Far more than a float's rounding, and far less than the plan's millimeters.
+const hair = 1e-9
+
+// The timed pane keeps the clearance. But as it's lowered, a corner may dip toward whatever is no
+// taller than the place where it lands, as long as it doesn't touch.
+fn expect_timed_gap(job: Job, move: Move, extra_cable: F64) {
+  (obstacles, gap) = (job.site.obstacles, F64(job.clearance) - hair)
+  taller = obstacles.filter(each => each.height > job.site.landing_height())
+  var too_close = 0
+  trace_edge(move, extra_cable, move.watched_until(), (stage, x, y) => {
+    is_clear = if stage is :traverse {
+      has_gap(x, y, obstacles, gap)
+    } else {
+      has_gap(x, y, obstacles, hair) and has_gap(x, max(y, gap), taller, gap)
+    }
+
+    if not is_clear { too_close += 1 }
+  })
+
+  expect too_close == 0
+}
+
+// The ordinary pane keeps the clearance too, as it crosses these obstacles.
+fn expect_ordinary_gap(job: Job, move: Move, extra_cable: F64, obstacles: [Obstacle]) {
+  var too_close = 0
+  trace_edge(move, extra_cable, move.start(:lower), (_, x, y) => {
+    if not has_gap(x, y, obstacles, F64(job.clearance) - hair) { too_close += 1 }
+  })
+
+  expect too_close == 0
+}
+
+// The textbook's small swing of a rigid pane, in radians a second.
+fn frequency(pane: Pane, arm: F64) -> F64 {
+  (9.80665 * arm / (arm * arm + (F64(pane.width).powi(2) + F64(pane.height).powi(2)) / 12.0)).sqrt()
+}
+
+// The timed move leaves what small-swing theory gives for the ordinary push and brake, if they're
+// split at the whole tick that's nearest to half a swing.
+fn expect_textbook_sway(job: Job, made: Plan, trial: Trial) {
+  [push, brake] = made.ordinary.run.pulses() else panic("an ordinary move has two pulses")
+  (pane, tick) = (job.site.pane, F64(job.motors.tick_ms) / 1000.0)
+  measured_arm = F64(job.site.cable - made.timed.lift()) + F64(pane.height) / 2.0
+  gap = (pi / frequency(pane, measured_arm) / tick).round()
+  expect F64(made.timed.run.gap) == gap
+
+  arm = trial.cable + F64(pane.height) / 2.0
+  half_turn = frequency(pane, arm) * tick / 2.0
+  ordinary_angle = 4.0 * made.ordinary.run.acceleration(4) / 9.80665
+    * (half_turn * F64(push.end)).sin() * (half_turn * F64(brake.start)).sin()
+  angle = (ordinary_angle * (half_turn * gap).cos().powi(job.split.pulses - 1)).abs()
+
+  // A slow lowering keeps arm * angle² / frequency the same. A quick one jolts that a little.
+  low_arm = arm + F64(made.timed.lowering())
+  sway = angle * (arm * low_arm * frequency(pane, low_arm) / frequency(pane, arm)).sqrt()
+  jolt = F64(job.motors.hoist_speed) / (frequency(pane, arm) * arm)
+  expect trial.timed.leftover.is_near(sway, sway * jolt + 0.001)
 }
 
 type Step = Int where 1 <= it <= 8
@@ -149,7 +210,7 @@ type Blocks = List<(Step, Step)> where it.size <= 4
 
 fn halves(count: Int) -> Meters { Meters.units(500 * count) }
 
-test "any roomy job gets a plan that touches nothing and leaves little sway" (
+test "any roomy job gets a plan that keeps its clearance and leaves little sway" (
   pane: (Step, Step),
   cable: Step,
   blocks: Blocks,
@@ -164,23 +225,118 @@ test "any roomy job gets a plan that touches nothing and leaves little sway" (
     height: halves(height),
   })
 
-  made = plan_with(job => {
-    job.site = Site {
-      pane: Pane { width: halves(pane.0), height: halves(pane.1) },
-      cable: halves(13 + cable),
-      obstacles,
-      destination: 9,
-    }
+  var job = yard
+  job.site = Site {
+    pane: Pane { width: halves(pane.0), height: halves(pane.1) },
+    cable: halves(13 + cable),
+    obstacles,
+    destination: 9,
+  }
 
-    job.motors.speed = units.Limit.units(400 + 100 * speed)
-    job.motors.acceleration = units.Limit.units(100 * acceleration)
-    job.motors.tick_ms = 10 * tick
-  })
+  job.motors.speed = units.Limit.units(400 + 100 * speed)
+  job.motors.acceleration = units.Limit.units(100 * acceleration)
+  job.motors.tick_ms = 10 * tick
 
+  made = plan(job)
   for trial in made.trials {
     extra = trial.cable - made.as_measured().cable
-    expect_no_contact(made.timed, extra, made.timed.watched_until(), obstacles)
-    expect_no_contact(made.ordinary, extra, made.ordinary.start(:lower), obstacles)
-    expect trial.timed.leftover < 0.015
+    expect_timed_gap(job, made.timed, extra)
+    expect_ordinary_gap(job, made.ordinary, extra, obstacles)
+    expect_textbook_sway(job, made, trial)
   }
+}
+
+// A job in either direction, from and to the floor or a platform, and perhaps over a block.
+data Sketch {
+  pane: (Step, Step),
+  cable: Step,
+  distance: Step,
+  goes_left: Bool,
+  platforms: (Step?, Step?),
+  block: Step?,
+  speed: Step,
+  acceleration: Step,
+  hoist_speed: Step,
+  tick: Step,
+  has_two_pulses: Bool,
+  clearance: Step,
+  cable_error: Step,
+}
+
+fn Sketch.ahead(self, distance: Meters) -> Meters {
+  if @goes_left { -distance } else { distance }
+}
+
+fn Sketch.obstacle(self, from: Meters, to: Meters, height: Meters) -> Obstacle {
+  (one, other) = (@ahead(from), @ahead(to))
+  Obstacle { left: min(one, other), right: max(one, other), height }
+}
+
+// There's room for every such job, so none may be refused.
+fn Sketch.job(self) -> Job {
+  distance = halves(12 + @distance)
+  var obstacles = List<Obstacle>()
+  if @platforms.0 is some(height) { obstacles.push(@obstacle(-1, 1, halves(height))) }
+  if @platforms.1 is some(height) {
+    obstacles.push(@obstacle(distance - 1, distance + 1, halves(height)))
+  }
+
+  if @block is some(height) { obstacles.push(@obstacle(2, 2.5, halves(height))) }
+  Job {
+    site: Site {
+      pane: Pane { width: halves(@pane.0), height: halves(@pane.1) },
+      cable: halves(13 + @cable),
+      obstacles,
+      destination: @ahead(distance),
+    },
+    motors: Motors {
+      speed: units.Limit.units(400 + 100 * @speed),
+      acceleration: units.Limit.units(100 * @acceleration),
+      hoist_speed: units.Limit.units(400 + 200 * @hoist_speed),
+      tick_ms: 10 * @tick,
+    },
+    split: if @has_two_pulses { :in_two } else { :in_three },
+    clearance: Meters.units(100 + 50 * @clearance),
+    shortest_cable: 0.5,
+    cable_error: 2 * @cable_error,
+  }
+}
+
+fn extra_cables(job: Job, move: Move) -> List<F64> {
+  cable = F64(job.site.cable - move.lift())
+  List.filled_by(5, index => cable * F64((index - 2) * job.cable_error) / 200.0)
+}
+
+test "a job keeps its clearance in either direction, between any heights, on two pulses or three" (
+  sketch: Sketch,
+) {
+  set_time_limit(120s)
+  job = sketch.job()
+  made = plan(job)
+  for extra in extra_cables(job, made.timed) {
+    expect_timed_gap(job, made.timed, extra)
+    expect_ordinary_gap(job, made.ordinary, extra, job.site.obstacles)
+  }
+
+  for trial in made.trials { expect_textbook_sway(job, made, trial) }
+}
+
+test "a wall may stand just the clearance beyond the widest swing on any cable, and no nearer" (
+  sketch: Sketch,
+) {
+  set_time_limit(120s)
+  var job = sketch.job()
+  timed = plan(job).timed
+  var furthest = 0.0
+  for extra in extra_cables(job, timed) {
+    trace_edge(timed, extra, timed.watched_until(), (_, x, _) => {
+      furthest = max(furthest, if sketch.goes_left { -x } else { x })
+    })
+  }
+
+  reach = Meters.from_float(furthest, :ceiling) else panic("the pane stays in the yard")
+  job.site.obstacles.push(sketch.obstacle(reach + job.clearance, 30, 20))
+  expect plan(job).timed.travel_height == timed.travel_height
+  job.site.obstacles.push(sketch.obstacle(reach + job.clearance - 0.001, 30, 20))
+  expect plan(job) fails :too_close(Obstacle { height: 20, .. })
 }
