@@ -88,6 +88,16 @@ pub proof fn lifts_before_it_travels(move: Move, tick: Size, fraction: F64) {
   }
 }
 
+// The hoist has the time to cover the lift and the lowering within its speed limit.
+pub proof fn keeps_the_hoist_limit(move: Move) {
+  claim if move.start(:hang) returns lowered {
+    micrometers_a_tick = move.run.motors.hoist_speed.units * move.run.motors.tick_ms
+    move.lift().units * 1000 <= micrometers_a_tick * move.start(:traverse)
+      and move.start(:lower) == move.start(:traverse) + move.run.ticks()
+      and move.lowering().units * 1000 <= micrometers_a_tick * (lowered - move.start(:lower))
+  }
+}
+
 // The crane at one instant, in meters, seconds and radians.
 pub data Pose {
   seconds: F64,

@@ -71,9 +71,9 @@ fn Profile.state(self, tick: Int) -> State {
   claim 0 <= result.speed <= 2 * @ramp
   claim 0 <= result.steps <= 2 * @ramp * @brake_at
 
+  if tick < 0 { return State { lever: 0, speed: 0, steps: 0 } }
   left = @brake_at + @ramp - tick
   end = 2 * @ramp * @brake_at
-  if tick < 0 { return State { lever: 0, speed: 0, steps: 0 } }
   if tick < @ramp {
     return State { lever: 1, speed: 2 * tick, steps: tick * tick }
   }
@@ -91,8 +91,10 @@ fn Profile.state(self, tick: Int) -> State {
 
 // Ticks count from the first push, and may be before it or after the stop.
 pub fn Traverse.state(self, tick: Int) -> State {
+  claim never panics
   claim 0 <= result.speed <= 8 * @profile.ramp
 
+  if tick < 0 { return State { lever: 0, speed: 0, steps: 0 } }
   a = @profile.state(tick)
   b = @profile.state(tick - @gap)
   c = @profile.state(tick - 2 * Int(@gap))
@@ -184,4 +186,27 @@ pub proof fn keeps_the_acceleration_limit(run: Traverse, tick: Int) {
 // The pulses that are printed and drawn are all that moves the lever.
 pub proof fn is_made_of_its_pulses(run: Traverse, tick: Int) {
   claim run.state(tick).lever == run.pulses().sum(pulse => pulse.lever_at(tick))
+}
+
+// Why the timed pulses cancel. Each starts `gap` ticks after the last and lasts as long, so if that
+// is half a swing, its swing is the last one's reversed. With those signs, the shares come to zero.
+pub proof fn timed_pulses_cancel(run: Traverse) {
+  require run.split != :whole
+  claim match run.pulses() {
+    [a, b, c, d] => cancel_in_two(a, b, run.gap) and cancel_in_two(c, d, run.gap)
+    [a, b, c, d, e, f] => cancel_in_three(a, b, c, run.gap) and cancel_in_three(d, e, f, run.gap)
+    else => false
+  }
+}
+
+spec fn follows(earlier: Pulse, later: Pulse, gap: Int) -> Bool {
+  later.start == earlier.start + gap and later.end == earlier.end + gap
+}
+
+spec fn cancel_in_two(a: Pulse, b: Pulse, gap: Int) -> Bool {
+  follows(a, b, gap) and a.lever - b.lever == 0
+}
+
+spec fn cancel_in_three(a: Pulse, b: Pulse, c: Pulse, gap: Int) -> Bool {
+  follows(a, b, gap) and follows(b, c, gap) and a.lever - b.lever + c.lever == 0
 }
