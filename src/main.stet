@@ -59,11 +59,38 @@ fn Options.job(self) -> Job {
   }
 }
 
+spec fn asks_for(options: Options, job: Job) -> Bool {
+  Job { site, motors, .. } = job
+  (site.pane, site.cable, site.destination) == (options.pane, options.cable, options.to)
+    and site.obstacles == options.obstacles
+    and (motors.speed, motors.acceleration) == (options.speed, options.acceleration)
+    and (motors.hoist_speed, motors.tick_ms) == (options.hoist_speed, options.tick)
+    and (job.clearance, job.shortest_cable) == (options.clearance, options.shortest_cable)
+    and (job.split.pulses, job.cable_error) == (options.pulses, options.cable_error)
+}
+
 fn report_error(exit_code: u8, message: Str) -> u8 {
   io.report(exit_code, "glassmove: {system.unquoted_line(message)}")
 }
 
 fn main() -> u8 {
+  // The picture and the text both show the one plan, just as the planner returned it. A job that's
+  // refused gets neither.
+  claim planner.plan.calls.size <= 1
+  claim before page.draw(drawn) {
+    any planner.plan(_) returned made { identical(drawn, made) }
+  }
+
+  claim before report.describe(told) {
+    any planner.plan(_) returned made { identical(told, made) }
+  }
+
+  claim before io.save_or_print(_, _) { page.draw returned _ }
+  claim never uses files except [io.save_or_print]
+  claim before planner.plan(planned) {
+    any cli.read<Options>(_, _, _, _, _) returned given { asks_for(given, planned) }
+  }
+
   options = cli.read<Options>("glassmove") catch e { return cli.report(e) }
   job = options.job()
   plan = planner.plan(job) catch refusal { return report_error(1, refusal.explain(job)) }
