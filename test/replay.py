@@ -1,76 +1,53 @@
 #!/usr/bin/env python3
 """Drives a separate model of the crane by the printed commands alone, and compares what it does
-with the job's limits, the printed sway and every frame of the picture."""
+with the job's limits and obstacles, all that's printed and every frame of the picture."""
 import math
-import os
 import re
-import subprocess
-from dataclasses import dataclass
+from dataclasses import replace
 from xml.etree import ElementTree
 
-STEP = 0.001
-COMMAND = re.compile(r"^(lift|lower|\S+ push|\S+ brake) +(\d+) +(\d+) +\S+ s +\S+ s +(\S+) m", re.M)
-TRIAL = re.compile(r"(\S+) m +(\S+) cm +(\S+) cm")
+from crane import FLOOR, GRAVITY, STEP, Job, Obstacle
+from crane import expect_near, first_within, outlines, read_commands, replay
+
+TRIAL = re.compile(r"^(\S+ \S+) +(\S+) m +(\S+) cm +(\S+) cm", re.M)
+
+# How far the model may be from the program, in meters, given that the printed pushes are rounded.
+SLACK = 0.0003
 
 
-@dataclass
-class Job:
-    cable: float
-    width: float
-    height: float
-    to: float
-    speed: float
-    acceleration: float
-    tick: int
-    more: str = ""
-
-    def run(self):
-        arguments = (
-            f"--cable {self.cable} --pane {self.width}x{self.height} --to {self.to} -o a.svg "
-            f"--speed {self.speed} --acceleration {self.acceleration} --tick {self.tick} {self.more}"
-        )
-        return subprocess.check_output([os.environ["PROGRAM"], *arguments.split()], encoding="utf-8")
+def figures(text):
+    return [float(figure) for figure in re.findall(r"-?\d+(?:\.\d+)?", text)]
 
 
-@dataclass
-class State:
-    place: float
-    speed: float
-    push: float
-    cable: float
-    angle: float
+def check_opening(job, text, timed):
+    start, to, height, cable, period, gap, tick = figures(text)
+    assert (start, to, tick) == (0, job.to, job.tick)
+    expect_near(height, job.support(0) + timed[0].amount, 1e-9)
+    expect_near(cable, job.cable - timed[0].amount, 1e-9)
+
+    arm = cable + job.height / 2
+    swing = math.tau * math.sqrt(job.inertia(arm) / GRAVITY / arm)
+    expect_near(period, swing, 0.0051)
+    expect_near(gap * tick * STEP, swing / 2, tick * STEP / 2)
+    for kind in ("push", "brake"):
+        starts = [command.start for command in timed if command.name.endswith(kind)]
+        assert starts == [starts[0] + index * gap * tick for index in range(job.pulses)]
 
 
-def expect_near(actual, expected, tolerance):
-    assert abs(actual - expected) <= tolerance, f"expected {expected}, but got {actual}"
+def check_commands(job, commands, full_push):
+    lift, *pulses, lower = commands
+    assert (lift.name, lift.start, lower.name) == ("lift", 0, "lower")
+    assert job.cable - lift.amount >= job.shortest_cable - 1e-9
+    end_height = job.support(0) + lift.amount - lower.amount
+    expect_near(end_height, job.support(job.to) + job.clearance, 1e-9)
+    for hoist in (lift, lower):
+        assert 0 <= hoist.amount <= job.hoist_speed * (hoist.end - hoist.start) * STEP + 1e-9
 
-
-def replay(job, commands, extra_cable=0.0):
-    """Returns a state for each millisecond, and the sway that's left after the last command."""
-    end = int(commands[-1][2]) * job.tick
-    pushes, winding = [0.0] * (end + 25_000), [0.0] * (end + 25_000)
-    for name, first, last, amount in commands:
-        steps = range(int(first) * job.tick, int(last) * job.tick)
-        for step in steps:
-            if name in ("lift", "lower"):
-                winding[step] = float(amount) / len(steps) * (-1 if name == "lift" else 1)
-            else:
-                pushes[step] += float(amount)
-
-    states, cable = [], job.cable + extra_cable
-    place = speed = angle = momentum = 0.0
-    for push, wound in zip(pushes, winding):
-        states.append(State(place, speed, push, cable, angle))
-        arm = cable + wound / 2 + job.height / 2
-        inertia = arm**2 + (job.width**2 + job.height**2) / 12
-        angle += momentum / inertia * STEP / 2
-        momentum -= arm * (9.80665 * math.sin(angle) + push * math.cos(angle)) * STEP
-        angle += momentum / inertia * STEP / 2
-        place += (speed + push * STEP / 2) * STEP
-        speed += push * STEP
-        cable += wound
-
-    return states, max(abs(arm * math.sin(state.angle)) for state in states[end:])
+    for pulse in pulses:
+        assert lift.end <= pulse.start < pulse.end <= lower.start
+        share, kind = pulse.name.split()
+        named = {"¼": 0.25, "½": 0.5, "full": 1}[share] * (1 if kind == "push" else -1)
+        expect_near(pulse.amount / full_push, named, 0.001)
 
 
 def check_limits(job, states):
@@ -79,6 +56,44 @@ def check_limits(job, states):
     assert max(abs(state.push) for state in states) <= job.acceleration * rounding
     expect_near(states[-1].place, job.to, abs(job.to) * (rounding - 1))
     expect_near(states[-1].speed, 0, 1e-9)
+
+
+def check_title(text, commands, states):
+    seconds, top_speed = figures(text.splitlines()[0])
+    expect_near(seconds, commands[-1].end * STEP, 0.0051)
+    expect_near(top_speed, max(abs(state.speed) for state in states), 0.0005 * (1 + top_speed))
+
+
+def check_timed_gap(job, commands, corners):
+    everything = [FLOOR, *job.obstacles]
+    taller = [each for each in job.obstacles if each.height > job.support(job.to)]
+    lifted, arrived = commands[0].end, commands[-1].start
+    assert first_within(-1e-9, everything, corners) is None
+    assert first_within(job.clearance - SLACK, everything, corners[lifted:arrived]) is None
+    assert first_within(job.clearance - SLACK, taller, corners[arrived:]) is None
+
+
+def check_ordinary_gap(job, commands, corners):
+    start, end = sorted([0, job.to])
+    on_the_way = [each for each in job.obstacles if each.left < end and each.right > start]
+    crossing = corners[commands[0].end : commands[-1].start]
+    assert first_within(job.clearance - SLACK, [FLOOR, *on_the_way], crossing) is None
+
+
+def check_last_line(job, line, corners):
+    """Returns when the ordinary move is said to hit something, or None."""
+    opening = "The timed move hits nothing. The ordinary move hits "
+    strike = first_within(-1e-9, [FLOOR, *job.obstacles], corners)
+    if strike is None:
+        assert line == f"{opening}nothing.\n", line
+        return None
+
+    step, hit = strike
+    title = "floor" if hit is FLOOR else f"{hit.name or 'obstacle'} at {hit.left:g} m"
+    assert line.startswith(f"{opening}the {title} after "), line
+    seconds = figures(line)[-1]
+    expect_near(seconds, step * STEP + 0.005, 0.012)  # The program looks every 10 ms at most.
+    return seconds
 
 
 def numbers(animation, attribute="values"):
@@ -108,27 +123,71 @@ def check_card(job, card, states, full_push):
 
 
 def check(job):
-    _, timed, ordinary, table, _ = job.run().split("\n\n")
-    trials = [[float(cell) for cell in row] for row in TRIAL.findall(table)]
+    """Returns the printed plan."""
+    printed = job.run()
+    assert printed is not None, f"refused: {job}"
+    opening, timed_text, ordinary_text, table, last_line = printed.split("\n\n")
+    timed, ordinary = read_commands(job, timed_text), read_commands(job, ordinary_text)
+    assert timed[0] == ordinary[0]
+    check_opening(job, opening, timed)
+
+    trials = [(name, *map(float, cells)) for name, *cells in TRIAL.findall(table)]
     assert len(trials) == 5
-    full_push = float(COMMAND.findall(ordinary)[1][3])
+    cable, full_push = job.cable - timed[0].amount, ordinary[1].amount
     picture = ElementTree.parse("a.svg")
 
     ends = []
-    for column, name, text in [(1, "ordinary", ordinary), (2, "timed", timed)]:
-        commands = COMMAND.findall(text)
-        for trial in trials:
-            _, leftover = replay(job, commands, trial[0] - trials[2][0])
+    for column, name, text, commands, check_gap in [
+        (2, "ordinary", ordinary_text, ordinary, check_ordinary_gap),
+        (3, "timed", timed_text, timed, check_timed_gap),
+    ]:
+        check_commands(job, commands, full_push)
+        for trial, share in zip(trials, [-1, -0.5, 0, 0.5, 1]):
+            percent = share * job.cable_error
+            wrong = f"{abs(percent):g}% {'shorter' if share < 0 else 'longer'}"
+            assert trial[0] == (wrong if share else "as measured")
+            expect_near(trial[1], cable * (1 + percent / 100), 0.00051)
+
+            states, leftover = replay(job, commands, cable * percent / 100)
             expect_near(trial[column], leftover * 100, 0.15)
+            check_gap(job, commands, outlines(job, states))
 
         states, _ = replay(job, commands)
         check_limits(job, states)
+        check_title(text, commands, states)
+        if name == "ordinary":
+            check_last_line(job, last_line, outlines(job, states))
+
         ends.append(check_card(job, picture.find(f".//*[@class='{name}']"), states, full_push))
 
     assert ends[0] == ends[1]
+    return printed
 
 
-check(Job(6, 2, 1.5, 10, 1, 0.8, 20, "--obstacle 3,6,2.5,<van&> --obstacle 11.6,12,7,wall"))
-check(Job(12, 3, 2, -30, 1.5, 0.4, 50, "--obstacle -2,3,1.2 --obstacle -36,-26,6 --pulses 2"))
+def beside_the_nearest_wall(job):
+    """Adds a tall wall beyond the destination, as near as the program will have it."""
+
+    def with_wall(millimeters):
+        sides = sorted(math.copysign(place, job.to) for place in (millimeters / 1000, 100))
+        return replace(job, obstacles=[*job.obstacles, Obstacle(*sides, 50, "wall")])
+
+    refused, accepted = round(abs(job.to) * 1000), round(abs(job.to) * 1000) + 4000
+    while accepted - refused > 1:
+        middle = (refused + accepted) // 2
+        refused, accepted = (refused, middle) if with_wall(middle).run() else (middle, accepted)
+
+    return with_wall(accepted)
+
+
+van, wall = Obstacle(3, 6, 2.5, "<van&>"), Obstacle(11.6, 12, 7, "wall")
+assert "hits the wall" in check(Job(6, 2, 1.5, 10, 1, 0.8, 20, [van, wall]))
+truck, roof = Obstacle(-2, 3, 1.2), Obstacle(-36, -26, 6)
+check(Job(12, 3, 2, -30, 1.5, 0.4, 50, [truck, roof], pulses=2))
 check(Job(8, 1, 2.5, 0.6, 2, 1, 250))  # The brakes begin before the pushes have ended.
-check(Job(3, 1, 1, 0.1, 1, 0.001, 7))  # The pushes are tiny.
+assert "move hits nothing.\n" in check(Job(3, 1, 1, 0.1, 1, 0.001, 7))  # The pushes are tiny.
+assert "hits the floor" in check(Job(3, 4, 1, 4, 1, 1, 20, clearance=0.05, hoist_speed=0.1))
+
+# Two pulses and a cable that's far off leave enough sway for it to decide where a wall may stand.
+check(beside_the_nearest_wall(Job(6, 2, 1.5, 10, 1, 0.8, 20, [van], pulses=2, cable_error=25)))
+dock = Obstacle(-7, -4, 1, "dock")
+check(beside_the_nearest_wall(Job(7, 1, 2, -5, 1.2, 1, 100, [dock], pulses=2, hoist_speed=2)))
