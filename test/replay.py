@@ -8,6 +8,7 @@ from xml.etree import ElementTree
 
 from crane import FLOOR, GRAVITY, STEP, Job, Obstacle
 from crane import expect_near, first_within, outlines, read_commands, replay
+from picture import Move, check_picture
 
 TRIAL = re.compile(r"^(\S+ \S+) +(\S+) m +(\S+) cm +(\S+) cm", re.M)
 
@@ -81,12 +82,12 @@ def check_ordinary_gap(job, commands, corners):
 
 
 def check_last_line(job, line, corners):
-    """Returns when the ordinary move is said to hit something, or None."""
+    """Returns when the ordinary move is said to hit something, or infinity."""
     opening = "The timed move hits nothing. The ordinary move hits "
     strike = first_within(-1e-9, [FLOOR, *job.obstacles], corners)
     if strike is None:
         assert line == f"{opening}nothing.\n", line
-        return None
+        return math.inf
 
     step, hit = strike
     title = "floor" if hit is FLOOR else f"{hit.name or 'obstacle'} at {hit.left:g} m"
@@ -94,32 +95,6 @@ def check_last_line(job, line, corners):
     seconds = figures(line)[-1]
     expect_near(seconds, step * STEP + 0.005, 0.012)  # The program looks every 10 ms at most.
     return seconds
-
-
-def numbers(animation, attribute="values"):
-    return [float(value.split()[-1]) for value in animation.get(attribute).split(";")]
-
-
-def check_card(job, card, states, full_push):
-    trolley, swing, cable, pane = card.findall(".//{*}svg//{*}animateTransform")
-    scale = float(card.find(".//*[@class='glass']").get("width")) / job.width
-    duration = float(trolley.get("dur").removesuffix("s"))
-    assert numbers(cable) == numbers(pane)
-
-    frames = list(zip(numbers(trolley), numbers(swing), numbers(cable)))
-    for index, (x, degrees, length) in enumerate(frames):
-        state = states[round(index / (len(frames) - 1) * duration / STEP)]
-        expect_near(x, state.place * scale, 0.5)
-        expect_near(length, state.cable * scale, 0.5)
-        expect_near(-degrees, math.degrees(state.angle), 0.05)
-
-    lever = card.find(".//{*}animateTransform[@calcMode='discrete']")
-    starts = [round(share * duration / STEP) for share in numbers(lever, "keyTimes")]
-    for first, last, degrees in zip(starts, starts[1:] + [len(states)], numbers(lever)):
-        for state in states[first:last]:
-            expect_near(-degrees / 36, state.push / full_push, 0.001)
-
-    return frames[0][0], frames[-1][0]
 
 
 def check(job):
@@ -134,12 +109,11 @@ def check(job):
     trials = [(name, *map(float, cells)) for name, *cells in TRIAL.findall(table)]
     assert len(trials) == 5
     cable, full_push = job.cable - timed[0].amount, ordinary[1].amount
-    picture = ElementTree.parse("a.svg")
 
-    ends = []
-    for column, name, text, commands, check_gap in [
-        (2, "ordinary", ordinary_text, ordinary, check_ordinary_gap),
-        (3, "timed", timed_text, timed, check_timed_gap),
+    moves = []
+    for column, text, commands, check_gap in [
+        (2, ordinary_text, ordinary, check_ordinary_gap),
+        (3, timed_text, timed, check_timed_gap),
     ]:
         check_commands(job, commands, full_push)
         for trial, share in zip(trials, [-1, -0.5, 0, 0.5, 1]):
@@ -155,12 +129,10 @@ def check(job):
         states, _ = replay(job, commands)
         check_limits(job, states)
         check_title(text, commands, states)
-        if name == "ordinary":
-            check_last_line(job, last_line, outlines(job, states))
+        moves.append(Move(commands, states, [trial[column] for trial in trials], math.inf))
 
-        ends.append(check_card(job, picture.find(f".//*[@class='{name}']"), states, full_push))
-
-    assert ends[0] == ends[1]
+    moves[0].strike = check_last_line(job, last_line, outlines(job, moves[0].states))
+    check_picture(job, ElementTree.parse("a.svg").getroot(), *moves)
     return printed
 
 

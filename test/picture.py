@@ -1,0 +1,146 @@
+"""Compares what the picture shows with the job and the replayed moves, for replay.py."""
+import math
+from dataclasses import dataclass
+
+from crane import STEP, expect_near, outlines
+from viewer import duration, of_class, shapes, the, words
+
+
+@dataclass
+class Move:
+    """A move as it was printed, and what the model makes of it on the measured cable."""
+
+    commands: list
+    states: list
+    leftovers: list  # in centimeters, on each cable
+    strike: float  # when it's said to hit something, or infinity
+
+
+def expect_points(actual, expected, tolerance=0.5):
+    for one, other in zip(actual, expected, strict=True):
+        assert math.dist(one, other) <= tolerance, f"expected {expected}, but got {actual}"
+
+
+def numbers(animation, attribute="values"):
+    return [float(value.split()[-1]) for value in animation.get(attribute).split(";")]
+
+
+def check_frames(job, card, states, full_push):
+    """Returns where the trolley starts and stops."""
+    trolley, swing, cable, pane = card.findall(".//{*}svg//{*}animateTransform")
+    scale = float(card.find(".//*[@class='glass']").get("width")) / job.width
+    seconds = duration(trolley)
+    assert numbers(cable) == numbers(pane)
+
+    frames = list(zip(numbers(trolley), numbers(swing), numbers(cable)))
+    for index, (x, degrees, length) in enumerate(frames):
+        state = states[round(index / (len(frames) - 1) * seconds / STEP)]
+        expect_near(x, state.place * scale, 0.5)
+        expect_near(length, state.cable * scale, 0.5)
+        expect_near(-degrees, math.degrees(state.angle), 0.05)
+
+    lever = card.find(".//{*}animateTransform[@calcMode='discrete']")
+    starts = [round(share * seconds / STEP) for share in numbers(lever, "keyTimes")]
+    for first, last, degrees in zip(starts, starts[1:] + [len(states)], numbers(lever)):
+        for state in states[first:last]:
+            expect_near(-degrees / 36, state.push / full_push, 0.001)
+
+    return frames[0][0], frames[-1][0]
+
+
+def camera(job, scene):
+    """Turns meters into pixels, going by the floor, its mark for 0 m and the width of the pane."""
+    marks = of_class("mark", scene)
+    origin = next(mark for mark, label in zip(marks, marks[1:]) if label.text == "0 m").points[1]
+    expect_near(origin[1], the("floor", scene).box[1], 0.01)
+    scale = math.dist(*the("glass", scene).points[:2]) / job.width
+    return lambda x, y: (origin[0] + x * scale, origin[1] - y * scale)
+
+
+def check_site(job, scene):
+    pixels = camera(job, scene)
+
+    def expect_box(shape, left, right, bottom, top):
+        corners = [(left, top), (right, top), (right, bottom), (left, bottom)]
+        # What's cropped may be far off, where the rounding of the scale adds up.
+        for actual, corner in zip(shape.points, corners, strict=True):
+            expected = pixels(*corner)
+            expect_points([actual], [expected], max(0.5, math.dist(expected, pixels(0, 0)) / 2000))
+
+    for drawn, each in zip(of_class("obstacle", scene), job.obstacles, strict=True):
+        expect_box(drawn, each.left, each.right, 0, each.height)
+        if each.name:
+            [(x, _)] = next(shape for shape in scene if shape.text == each.name).points
+            assert drawn.box[0] < x < drawn.box[2]
+
+    ends, marks = sorted([0, job.to]), of_class("mark", scene)
+    expect_points([mark.points[1] for mark in marks[::2]], [pixels(end, 0) for end in ends])
+    assert words(marks) == [f"{end:g} m" for end in ends]
+    expect_near(the("rail", scene).box[3], pixels(0, job.rail())[1], 3)
+
+    half, bottom = job.width / 2, job.support(job.to) + job.clearance
+    expect_box(the("target", scene), job.to - half, job.to + half, bottom, bottom + job.height)
+
+
+def check_crane(job, scene, state, corners):
+    pixels = camera(job, scene)
+    pivot, pane = pixels(state.place, job.rail()), [pixels(*corner) for corner in corners]
+    expect_points(the("glass", scene).points, pane)
+    expect_points(the("cable", scene).points, [pivot, middle(pane[:2])])
+    expect_points(the("plumb", scene).points, [pivot, pixels(state.place, 0)])
+    expect_points([middle(the("trolley", scene).points)], [pivot], 5)
+
+    left, top, right, bottom = the("sky", scene).box
+    assert all(left <= x <= right and top <= y <= bottom for x, y in [pivot, *pane])
+
+
+def middle(points):
+    return tuple(sum(each) / len(points) for each in zip(*points))
+
+
+def check_scene(job, card, move, still_at):
+    drawing = card.find(".//{*}svg")
+    still, corners = shapes(drawing), outlines(job, move.states)
+    assert the("sky", still).box == (0, 0, float(drawing.get("width")), float(drawing.get("height")))
+    check_site(job, still)
+
+    trail, pixels = the("trail", still).points, camera(job, still)
+    seconds = duration(card.find(".//{*}animateTransform"))
+    steps = [round(frame / (len(trail) - 1) * seconds / STEP) for frame in range(len(trail))]
+    expect_points(trail, [pixels(*middle(corners[step])) for step in steps])
+
+    # check_frames has compared every frame's numbers. This sees what they do to the drawing.
+    for step, scene in [
+        (round(still_at / STEP), still),
+        *((step, shapes(drawing, step * STEP)) for step in steps[:-1:7]),
+    ]:
+        check_crane(job, scene, move.states[step], corners[step])
+        if abs(step * STEP - move.strike) > 0.006:
+            assert bool(of_class("crack", scene)) == (step * STEP > move.strike)
+
+
+def check_picture(job, page, ordinary, timed):
+    animations = page.findall(".//*[@dur]")
+    [seconds] = {duration(animation) for animation in animations}
+    assert seconds > timed.commands[-1].end * STEP
+
+    everything = shapes(page)
+    sheet, (left, right) = the("page", everything).box, of_class("card", everything)
+    assert page.get("viewBox") == "{:g} {:g} {:g} {:g}".format(*sheet)
+    assert 0 < left.box[0] < left.box[2] < right.box[0] < right.box[2] < sheet[2]
+    assert left.box[1::2] == right.box[1::2] and right.box[3] < sheet[3]
+
+    # The still is the widest sway that's left, at the time that the cursors point to.
+    plot, cursor = of_class("plot", everything)[0].box, of_class("cursor", everything)[0].box
+    still_at = (cursor[0] - plot[0]) / (plot[2] - plot[0]) * seconds
+    assert still_at > timed.commands[-1].end * STEP - 0.001
+    widest = ordinary.leftovers[2]
+    expect_near(abs(ordinary.states[round(still_at / STEP)].sway) * 100, widest, 0.15 + widest / 200)
+
+    ends, full_push = [], ordinary.commands[1].amount
+    for name, move in [("ordinary", ordinary), ("timed", timed)]:
+        card = page.find(f".//*[@class='{name}']")
+        ends.append(check_frames(job, card, move.states, full_push))
+        check_scene(job, card, move, still_at)
+
+    assert ends[0] == ends[1]
