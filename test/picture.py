@@ -2,6 +2,7 @@
 import math
 from dataclasses import dataclass
 
+from charts import check_charts
 from crane import STEP, expect_near, outlines
 from viewer import duration, of_class, shapes, the, words
 
@@ -119,7 +120,7 @@ def check_scene(job, card, move, still_at):
             assert bool(of_class("crack", scene)) == (step * STEP > move.strike)
 
 
-def check_picture(job, page, ordinary, timed):
+def check_picture(job, page, ordinary, timed, cables):
     animations = page.findall(".//*[@dur]")
     [seconds] = {duration(animation) for animation in animations}
     assert seconds > timed.commands[-1].end * STEP
@@ -129,6 +130,10 @@ def check_picture(job, page, ordinary, timed):
     assert page.get("viewBox") == "{:g} {:g} {:g} {:g}".format(*sheet)
     assert 0 < left.box[0] < left.box[2] < right.box[0] < right.box[2] < sheet[2]
     assert left.box[1::2] == right.box[1::2] and right.box[3] < sheet[3]
+
+    summary = words(everything)[1]
+    assert f"{job.width:g} m × {job.height:g} m travels {abs(job.to):g} m" in summary
+    assert f"on {job.cable - timed.commands[0].amount:g} m of cable" in summary
 
     # The still is the widest sway that's left, at the time that the cursors point to.
     plot, cursor = of_class("plot", everything)[0].box, of_class("cursor", everything)[0].box
@@ -142,5 +147,6 @@ def check_picture(job, page, ordinary, timed):
         card = page.find(f".//*[@class='{name}']")
         ends.append(check_frames(job, card, move.states, full_push))
         check_scene(job, card, move, still_at)
+        check_charts(job, card, seconds, move, [ordinary, timed], cables)
 
     assert ends[0] == ends[1]

@@ -132,7 +132,7 @@ def check(job):
         moves.append(Move(commands, states, [trial[column] for trial in trials], math.inf))
 
     moves[0].strike = check_last_line(job, last_line, outlines(job, moves[0].states))
-    check_picture(job, ElementTree.parse("a.svg").getroot(), *moves)
+    check_picture(job, ElementTree.parse("a.svg").getroot(), *moves, [trial[0] for trial in trials])
     return printed
 
 
