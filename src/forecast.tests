@@ -1,4 +1,5 @@
 import ./pendulum { Pendulum }
+import ./samples { trace_edge }
 import ./site { Pane, Site }
 import ./trolley { Split, Traverse }
 import ./units { Motors }
@@ -44,6 +45,61 @@ test "a swaying pane that's lowered too far hits the floor with a corner" {
 test "a swing that's too wild isn't predicted" {
   run = Traverse(100, Motors { ..motors, speed: 30, acceleration: 20 }, :whole, 0)
   expect predict(Move { ..sample(:whole), run }) fails WildSwing {}
+}
+
+// The highest that the pane's edge goes, and whether its cable always pulls.
+fn extremes(move: Move) -> (F64, Bool) {
+  var highest = 0.0, is_taut = true
+  trace_edge(move, 0.0, move.watched_until(), (_, _, y) => highest = max(highest, y))
+  move.play(move.watched_until(), WhatIf {}, pose => is_taut = is_taut and pose.is_taut)
+  (highest, is_taut)
+}
+
+test "a corner that reaches the rail is too wild, even on a taut cable" {
+  var move = sample(:whole)
+  move.site.pane.width = 6
+  move.travel_height = 5.9
+  (highest, is_taut) = extremes(move)
+  expect highest > F64(move.site.rail_height()) and is_taut
+  expect predict(move) fails WildSwing {}
+}
+
+test "a slack cable is too wild, even far below the rail" {
+  var move = sample(:whole)
+  move.run = Traverse(2, Motors { ..motors, speed: 30, acceleration: 40 }, :whole, 0)
+  move.site.pane.width = 0.5
+  (highest, is_taut) = extremes(move)
+  expect highest < F64(move.site.rail_height()) - 1.0 and not is_taut
+  expect predict(move) fails WildSwing {}
+}
+
+fn expect_tight_around(sweep: Sweep, points: [(F64, F64)]) {
+  (xs, ys) =
+    (points.map(point => point.0).sorted_by(x => x), points.map(point => point.1).sorted_by(y => y))
+  for margin in [
+    xs[0] - F64(sweep.left),
+    F64(sweep.right) - xs[xs.size - 1],
+    ys[0] - F64(sweep.bottom),
+  ] {
+    expect -1e-9 < margin < 0.001 + 1e-9
+  }
+}
+
+test "each sweep is the smallest box of whole millimeters around the pane's edge" {
+  // The tall pane's lower corners reach furthest as the lowering begins, and not after it.
+  var move = sample(each(:whole, :in_two))
+  move.site.pane = each(Pane { width: 3, height: 1 }, Pane { width: 0.5, height: 8 })
+  move.travel_height = 5
+  extra_cable = each(-0.2, 0.0, 0.2)
+
+  var crossing = List<(F64, F64)>(), landing = List<(F64, F64)>()
+  trace_edge(move, extra_cable, move.watched_until(), (stage, x, y) => {
+    if stage is :traverse { crossing.push((x, y)) } else { landing.push((x, y)) }
+  })
+
+  forecast = predict(move, extra_cable)
+  expect_tight_around(forecast.crossing, crossing)
+  expect_tight_around(forecast.landing, landing)
 }
 
 test "a tilted pane hits with its own sides, and not its box's" {

@@ -1,6 +1,5 @@
 import math { pi }
-import ./moves { Stage, WhatIf }
-import ./samples { van, wall, yard }
+import ./samples { trace_edge, van, wall, yard }
 import ./site { Pane }
 
 test "the pane is lifted over the van, with room for a dipping corner, and not over the wall" {
@@ -114,6 +113,19 @@ test "motors that can't be planned for are refused" {
   expect plan_with(job => job.motors = racing) fails :too_wild
 }
 
+test "a tick may last a quarter of a swing, and a move an hour" {
+  // A swing takes 4.05 s at the travel height, and the sway is watched for 13 s.
+  expect plan_with(job => job.motors.tick_ms = 1010) succeeds
+  expect plan_with(job => job.motors.tick_ms = 1015) fails :tick_too_long(_)
+
+  var job = yard
+  job.motors = Motors { ..job.motors, speed: 0.01, tick_ms: 500 }
+  job.site.destination = 35.7
+  expect move_at(job, 2.8, job.split) succeeds
+  job.site.destination = 35.8
+  expect move_at(job, 2.8, job.split) fails :too_slow
+}
+
 test "a leftover sway that would knock a corner is refused" {
   expect plan(Job {
     ..yard,
@@ -121,22 +133,6 @@ test "a leftover sway that would knock a corner is refused" {
     cable_error: 30,
     clearance: 0.01,
   }) fails :sways_into_landing
-}
-
-// Follows points all around the pane's edge, with none of the planner's geometry.
-fn trace_edge(move: Move, extra_cable: F64, ticks: Int, visit: fn(Stage, F64, F64)) {
-  (width, height) = (F64(move.site.pane.width), F64(move.site.pane.height))
-  rail = F64(move.site.rail_height()) + extra_cable
-  move.play(ticks, WhatIf { extra_cable }, pose => {
-    if pose.stage is :lift { return }
-    (sin, cos) = (pose.angle.sin(), pose.angle.cos())
-    for (across, down) in [(-0.5, 0.0), (-0.5, 1.0), (0.0, 1.0), (0.5, 1.0), (0.5, 0.0)] {
-      along = pose.pendulum.cable + down * height
-      x = pose.trolley + along * sin + across * width * cos
-      y = rail - along * cos + across * width * sin
-      visit(pose.stage, x, y)
-    }
-  })
 }
 
 // The point is at least `gap` above the floor, and that far above or beside each obstacle.

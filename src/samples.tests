@@ -1,3 +1,4 @@
+import ./moves { Move, Stage, WhatIf }
 import ./planner { Job }
 import ./site { Obstacle, Pane, Site }
 import ./units { Motors }
@@ -18,4 +19,20 @@ pub const yard = Job {
   clearance: 0.2,
   shortest_cable: 0.5,
   cable_error: 10,
+}
+
+// Follows points all around the pane's edge, with none of the planner's geometry.
+pub fn trace_edge(move: Move, extra_cable: F64, ticks: Int, visit: fn(Stage, F64, F64)) {
+  (width, height) = (F64(move.site.pane.width), F64(move.site.pane.height))
+  rail = F64(move.site.rail_height()) + extra_cable
+  move.play(ticks, WhatIf { extra_cable }, pose => {
+    if pose.stage is :lift { return }
+    (sin, cos) = (pose.angle.sin(), pose.angle.cos())
+    for (across, down) in [(-0.5, 0.0), (-0.5, 1.0), (0.0, 1.0), (0.5, 1.0), (0.5, 0.0)] {
+      along = pose.pendulum.cable + down * height
+      x = pose.trolley + along * sin + across * width * cos
+      y = rail - along * cos + across * width * sin
+      visit(pose.stage, x, y)
+    }
+  })
 }
