@@ -155,7 +155,7 @@ spec fn is_above_both_ends(job: Job, height: Meters) -> Bool {
 // Each trial is what these two moves would do on its own cable, and no cable is left out. The
 // shares are written out again, so that a slip in `trial_shares` is noticed.
 spec fn tries_each_cable(trials: [Trial], timed: Move, ordinary: Move, error: Percent) -> Bool {
-  cable = F64(timed.site.cable_at(timed.travel_height))
+  cable = F64(timed.site.cable - timed.lift())
   shares = [-1.0, -0.5, 0.0, 0.5, 1.0]
   trials.size == 5 and every index in 0..5 {
     trial = trials[index]

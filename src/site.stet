@@ -15,14 +15,7 @@ pub data Site {
 
 // The height at which the pane stands when its middle is at `place`.
 fn Site.support(self, place: Position) -> Meters {
-  claim result >= 0
-  claim every obstacle in @obstacles {
-    if obstacle.left < place < obstacle.right { obstacle.height <= result }
-  }
-
-  claim result == 0 or any obstacle in @obstacles {
-    obstacle.left < place < obstacle.right and obstacle.height == result
-  }
+  claim @stands_at(place, result)
 
   var height: Meters = 0
   for obstacle in @obstacles {
@@ -32,8 +25,31 @@ fn Site.support(self, place: Position) -> Meters {
   height
 }
 
-pub fn Site.pickup_height(self) -> Meters { @support(0) }
-pub fn Site.landing_height(self) -> Meters { @support(@destination) }
+// This is the height of the tallest obstacle at `place`, or of the floor if there's none.
+spec fn Site.stands_at(self, place: Position, height: Meters) -> Bool {
+  is_above_all = every obstacle in @obstacles {
+    if obstacle.left < place < obstacle.right { obstacle.height <= height }
+  }
+
+  is_on_one = any obstacle in @obstacles {
+    obstacle.left < place < obstacle.right and obstacle.height == height
+  }
+
+  is_above_all and (is_on_one or height == 0)
+}
+
+pub fn Site.pickup_height(self) -> Meters {
+  claim @stands_at(0, result)
+
+  @support(0)
+}
+
+pub fn Site.landing_height(self) -> Meters {
+  claim @stands_at(@destination, result)
+
+  @support(@destination)
+}
+
 pub fn Site.rail_height(self) -> Meters { @pickup_height() + @pane.height + @cable }
 
 // The cable that's paid out when the pane's lower edge hangs at `height`.
