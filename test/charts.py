@@ -52,9 +52,8 @@ def check_lever(job, chart, move, full_push):
 
     # The knob is up for a push, and down for a brake.
     for pulse in move.commands[1:-1]:
-        step = (pulse.start + pulse.end) // 2
-        knob = the("knob", shapes(chart.section, step * STEP)).points[0][1]
-        turned = math.radians(36 * move.states[step].push / full_push)
+        knob = the("knob", shapes(chart.section, (pulse.start + 0.5) * STEP)).points[0][1]
+        turned = math.radians(36 * move.states[pulse.start].push / full_push)
         expect_near(neutral - knob, 51 * math.sin(turned), 0.1)
 
 
