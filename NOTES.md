@@ -1,6 +1,11 @@
 # Notes
 
 ## Open questions
+- **Does rule 3 cover every cable up to `--cable-error`, or just those that are tried?** The spec says
+  that the plan is tested with slightly wrong lengths, so five are tried. On a long move, all five can
+  happen to brake at a lucky moment. With `--cable 6 --pane 2x1.5 --to 115 --pulses 2 --cable-error 30`
+  they leave at most 3.9 cm, but a cable that's 26% short leaves 25 cm, which is more than the usual
+  clearance. Covering them all would take a worst-case bound on the sway, and refuse more jobs.
 - **Does "lifted before crossing anything" bind the ordinary move too?** Both moves get the same
   lift, which takes both over everything on the way. But no lift can stop the ordinary move's
   leftover sway from hitting something beside the destination. That's the lesson, so it's shown and
@@ -36,6 +41,8 @@
   - a tick is longer than a quarter of a swing
   - either move would slacken the cable or swing the pane up to the rail
   - the animation would last more than an hour
+- The lift is raised until it's safe, and higher ones aren't tried. So a job may be refused though
+  another height would happen to leave less sway.
 - Lengths, places and motor limits have up to three decimals, and go up to 1000. A length is at least
   0.01 m.
 - With `-o -`, the picture goes to standard output and the plan to standard error.
