@@ -38,7 +38,7 @@ test "the pane is lifted above a post that only its swing would come near" {
   expect plan(job).timed.travel_height < 0.3
 }
 
-test "a wall that only a try at a lower height would come near doesn't stop the job" {
+test "a wall that only a try at a lower height would come near doesn't change the plan" {
   var job = Job { ..yard, split: :in_two, cable_error: 2 }
   job.site = Site {
     pane: Pane { width: 0.5, height: 3.5 },
@@ -49,8 +49,22 @@ test "a wall that only a try at a lower height would come near doesn't stop the 
 
   job.motors = Motors { speed: 0.5, acceleration: 0.2, hoist_speed: 0.6, tick_ms: 10 }
   in_the_open = plan(job)
-  job.site.obstacles.push(Obstacle { left: 7.965, right: 30, height: 20 })
+  job.site.obstacles.push(Obstacle { left: 7.965, right: 30, height: each(20, 6, 1) })
   expect plan(job).trials == in_the_open.trials
+}
+
+test "a job that has room beside a tall wall isn't refused beside a lower one" {
+  var job = Job { ..yard, split: :in_two, cable_error: 5 }
+  job.site = Site {
+    pane: Pane { width: 4, height: 1.5 },
+    cable: 10,
+    obstacles: [],
+    destination: 16,
+  }
+
+  job.motors = Motors { ..job.motors, speed: 1.5, acceleration: 1.5 }
+  job.site.obstacles.push(Obstacle { left: 18.308, right: 30, height: each(20, 9.1) })
+  expect plan(job).timed.travel_height < 0.5
 }
 
 test "the pane goes from the top of a truck to the top of a scaffold" {
