@@ -331,22 +331,50 @@ test "a job keeps its clearance in either direction, between any heights, on two
   for trial in made.trials { expect_textbook_sway(job, made, trial) }
 }
 
+// How far from the pickup the timed pane's edge goes, toward the destination and past it.
+fn furthest_reach(job: Job, made: Plan) -> Meters {
+  ahead = F64(job.site.destination).sign()
+  var furthest = 0.0
+  for extra in extra_cables(job, made.timed) {
+    trace_edge(made.timed, extra, made.timed.watched_until(), (_, x, _) => {
+      furthest = max(furthest, ahead * x)
+    })
+  }
+
+  Meters.from_float(furthest, :ceiling) else panic("the pane stays in the yard")
+}
+
 test "a wall may stand just the clearance beyond the widest swing on any cable, and no nearer" (
   sketch: Sketch,
 ) {
   set_time_limit(120s)
   var job = sketch.job()
-  timed = plan(job).timed
-  var furthest = 0.0
-  for extra in extra_cables(job, timed) {
-    trace_edge(timed, extra, timed.watched_until(), (_, x, _) => {
-      furthest = max(furthest, if sketch.goes_left { -x } else { x })
-    })
-  }
-
-  reach = Meters.from_float(furthest, :ceiling) else panic("the pane stays in the yard")
+  made = plan(job)
+  reach = furthest_reach(job, made)
   job.site.obstacles.push(sketch.obstacle(reach + job.clearance, 30, 20))
-  expect plan(job).timed.travel_height == timed.travel_height
+  expect plan(job).timed.travel_height == made.timed.travel_height
   job.site.obstacles.push(sketch.obstacle(reach + job.clearance - 0.001, 30, 20))
   expect plan(job) fails :too_close(Obstacle { height: 20, .. })
+}
+
+test "a wall of any height that the plan keeps clear of doesn't change it" (
+  sketch: Sketch,
+  post: Step?,
+  wall_height: Step,
+) {
+  set_time_limit(120s)
+  var job = sketch.job()
+
+  // A post behind the pickup is lifted over if the swing goes back at all.
+  var ground = max(job.site.pickup_height(), job.site.landing_height())
+  if post is some(height) {
+    ground += Meters.units(100 * height)
+    behind = -job.site.pane.width.div(2, :ceiling) - job.clearance
+    job.site.obstacles.push(sketch.obstacle(behind - 1, behind, ground))
+  }
+
+  without_wall = plan(job)
+  reach = furthest_reach(job, without_wall)
+  job.site.obstacles.push(sketch.obstacle(reach + job.clearance, 30, ground + halves(wall_height)))
+  expect plan(job).trials == without_wall.trials
 }
