@@ -13,11 +13,26 @@ pub fn Sweep.join(self, other: Sweep) -> Sweep {
   }
 }
 
-// The tallest obstacle that's under the sweep, or less than `clearance` to one side of it.
+// The obstacle is under the sweep, or less than `clearance` to one side of it.
+fn Sweep.is_near(self, obstacle: Obstacle, clearance: Meters) -> Bool {
+  obstacle.left < @right + clearance and @left - clearance < obstacle.right
+}
+
 pub fn Sweep.tallest_near(self, obstacles: [Obstacle], clearance: Meters) -> Obstacle? {
+  obstacles.filter(obstacle => @is_near(obstacle, clearance)).max_by(obstacle => obstacle.height)
+}
+
+// The lowest obstacle that the sweep doesn't keep `clearance` from.
+pub fn Sweep.lowest_in_the_way(self, obstacles: [Obstacle], clearance: Length) -> Obstacle? {
   obstacles
-    .filter(obstacle => obstacle.left < @right + clearance and @left - clearance < obstacle.right)
-    .max_by(obstacle => obstacle.height)
+    .filter(obstacle => @is_near(obstacle, clearance) and @rise_over(obstacle, clearance) > 0)
+    .min_by(obstacle => obstacle.height)
+}
+
+// How far the sweep has to rise to be `clearance` above an obstacle, or with none, the floor.
+pub fn Sweep.rise_over(self, obstacle: Obstacle?, clearance: Length) -> Meters {
+  ground: Meters = if obstacle is some(below) { below.height } else { 0 }
+  ground + clearance - @bottom
 }
 
 // The sweep is at least `clearance` above the floor, and that far above or beside every obstacle.
@@ -49,13 +64,7 @@ pub fn Sweep.missing_height(self, obstacles: [Obstacle], clearance: Length) -> M
   claim (result is none) == keeps_clear(self, obstacles, clearance)
   claim if result is some(missing) { missing > 0 }
 
-  ground: Meters = if @tallest_near(obstacles, clearance) is some(tallest) {
-    tallest.height
-  } else {
-    0
-  }
-
-  missing = ground + clearance - @bottom
+  missing = @rise_over(@tallest_near(obstacles, clearance), clearance)
   if missing > 0 { missing } else { none }
 }
 

@@ -18,6 +18,15 @@ test "an obstacle beside the sweep counts only if it's within the clearance" {
   expect sweep.missing_height([Obstacle { left: -2, right: -1.199, height: 5 }], 0.2) == 4.2
 }
 
+test "the lowest obstacle in the way is one that's near and not yet cleared" {
+  cleared = Obstacle { left: 2, right: 3, height: 0.8 }
+  beside = Obstacle { left: 11.2, right: 12, height: 0.9 }
+  low = Obstacle { left: 11.199, right: 12, height: 1 }
+  tall = Obstacle { left: -2, right: -1, height: 5 }
+  expect sweep.lowest_in_the_way([tall, cleared, beside, low], 0.2) == low
+  expect sweep.lowest_in_the_way([cleared, beside], 0.2) is none
+}
+
 test "joined sweeps cover both" {
   expect sweep.join(Sweep { left: -2, right: 5, bottom: 3 })
     == Sweep { left: -2, right: 11, bottom: 1 }

@@ -75,7 +75,7 @@ pub fn Refusal.explain(self, job: Job) -> Text {
 }
 
 // Finds a low travel height that's safe. The height sets the swing's period, which sets the pulses,
-// which set the swing, so this raises it by what's missing until nothing is.
+// which set the swing, so this raises it a step at a time until nothing is in the way.
 pub fn plan(job: Job) -> Plan {
   // Both moves do this job, with one lift that the hoist can make.
   claim if succeeds { is_for(job, result.timed) and is_for(job, result.ordinary) }
@@ -100,31 +100,23 @@ pub fn plan(job: Job) -> Plan {
   if job.site.destination == 0 { fail Refusal.goes_nowhere }
   check_pickup(job.site)
 
-  obstacles = job.site.obstacles
   var height = job.site.pickup_height()
   var sweep = still_sweep(job.site, job.site.destination)
   loop {
-    invariant is_above_both_ends(job, height)
-      or (height == job.site.pickup_height()
-        and sweep == still_sweep(job.site, job.site.destination))
+    invariant is_first_try(job.site, height, sweep)
+      or (is_above_both_ends(job, height)
+        and not keeps_clear(sweep, job.site.obstacles, job.clearance))
 
-    height += sweep.missing_height(obstacles, job.clearance) else panic("the pane is still too low")
-    check_lift(job, height, sweep)
-
+    height = next_height(job, height, sweep)
     timed = move_at(job, height, job.split)
     ordinary = move_at(job, height, :whole)
     trials = try_cables(timed, ordinary, job.cable_error)
-    swept = swept_by(trials)
-    missing = swept.missing_height(obstacles, job.clearance) else {
+    sweep = swept_by(trials)
+    if sweep.missing_height(job.site.obstacles, job.clearance) is none {
       for trial in trials { check_landing(job, trial.timed.landing) }
       ordinary_strike = forecast.first_strike(ordinary)
-      return Plan { timed, ordinary, trials, sweep: swept, ordinary_strike }
+      return Plan { timed, ordinary, trials, sweep, ordinary_strike }
     }
-
-    // A try that dips too low won't be the plan, so how wide it swings mustn't get the job refused.
-    dipped = Sweep { ..sweep, bottom: swept.bottom }
-    dips_too_low = dipped.missing_height(obstacles, job.clearance) is not none
-    sweep = if dips_too_low and not can_lift_to(job, height + missing) { dipped } else { swept }
   }
 }
 
@@ -150,6 +142,10 @@ spec fn is_for(job: Job, move: Move) -> Bool {
 // The hoist goes up to this height, and then down from it.
 spec fn is_above_both_ends(job: Job, height: Meters) -> Bool {
   height >= max(job.site.pickup_height(), job.site.landing_height()) + job.clearance
+}
+
+spec fn is_first_try(site: Site, height: Meters, sweep: Sweep) -> Bool {
+  height == site.pickup_height() and sweep == still_sweep(site, site.destination)
 }
 
 // Each trial is what these two moves would do on its own cable, and no cable is left out. The
@@ -208,19 +204,31 @@ fn check_pickup(site: Site) {
   }
 }
 
-fn can_lift_to(job: Job, height: Meters) -> Bool { job.site.cable_at(height) >= job.shortest_cable }
-
-fn check_lift(job: Job, height: Meters, sweep: Sweep) {
-  if can_lift_to(job, height) { return }
-
-  site = job.site
-  over = sweep.tallest_near(site.obstacles, job.clearance)
-  route = still_sweep(site, site.destination)
-  if over is some(tallest) and route.tallest_near([tallest], 0) is none {
-    fail Refusal.too_close(tallest)
+// The height to try after one whose `sweep` wasn't clear. The pane will swing differently up there,
+// so this only goes over what's on the way, or else over the lowest thing that the swing came near.
+fn next_height(job: Job, height: Meters, sweep: Sweep) -> Meters {
+  claim if succeeds and not keeps_clear(sweep, job.site.obstacles, job.clearance) {
+    result > height
   }
 
-  fail Refusal.lift_too_high(needed: height - site.pickup_height(), over: over)
+  claim if succeeds and is_first_try(job.site, height, sweep) { is_above_both_ends(job, result) }
+
+  Job { site, clearance, .. } = job
+  route = Sweep { ..still_sweep(site, site.destination), bottom: sweep.bottom }
+  over = if route.missing_height(site.obstacles, clearance) is none {
+    sweep.lowest_in_the_way(site.obstacles, clearance)
+  } else {
+    route.tallest_near(site.obstacles, clearance)
+  }
+
+  raised = height + sweep.rise_over(over, clearance)
+  if site.cable_at(raised) >= job.shortest_cable { return raised }
+
+  if over is some(obstacle) and route.tallest_near([obstacle], 0) is none {
+    fail Refusal.too_close(obstacle)
+  }
+
+  fail Refusal.lift_too_high(needed: raised - site.pickup_height(), over: over)
 }
 
 fn check_landing(job: Job, sweep: Sweep) {
