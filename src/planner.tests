@@ -1,5 +1,5 @@
 import math { pi }
-import ./samples { trace_edge, van, wall, yard }
+import ./samples { long_haul, trace_edge, van, wall, yard }
 import ./site { Pane }
 
 test "the pane is lifted over the van, with room for a dipping corner, and not over the wall" {
@@ -17,6 +17,20 @@ test "three pulses forgive a wrong cable more than two do" {
   expect two.all(trial => trial.timed.leftover < trial.ordinary.leftover / 15.0)
   expect two[0].timed.leftover > 10.0 * three[0].timed.leftover
   expect two[0].timed.leftover > 10.0 * two[2].timed.leftover
+}
+
+test "the trials include the widest sway, even if evenly spaced cables all miss it" {
+  expect plan(long_haul).trials.any(trial => trial.timed.leftover > 0.246)
+}
+
+test "a move that hits a wall on a cable within the error is refused" {
+  var job = Job { ..long_haul, shortest_cable: 5.7 }
+  var timed = plan(job).timed
+  timed.site.obstacles.push(Obstacle { left: 116.245, right: 117, height: 7 })
+  expect forecast.first_strike(timed, -0.26 * F64(job.site.cable - timed.lift())) is not none
+
+  job.site = timed.site
+  expect plan(job) fails :too_close(_)
 }
 
 test "a move to the left mirrors one to the right" {

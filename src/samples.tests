@@ -21,6 +21,15 @@ pub const yard = Job {
   cable_error: 10,
 }
 
+// On cables that are 0, 15 and 30% off, this move happens to brake at a moment that leaves under
+// 4 cm of sway. On one that's 26% short, it leaves 24.7 cm.
+pub const long_haul = Job {
+  ..yard,
+  site: Site { ..yard.site, obstacles: [], destination: 115 },
+  split: :in_two,
+  cable_error: 30,
+}
+
 // Follows points all around the pane's edge, with none of the planner's geometry.
 pub fn trace_edge(move: Move, extra_cable: F64, ticks: Int, visit: fn(Stage, F64, F64)) {
   (width, height) = (F64(move.site.pane.width), F64(move.site.pane.height))
