@@ -392,3 +392,40 @@ test "a wall of any height that the plan keeps clear of doesn't change it" (
   job.site.obstacles.push(sketch.obstacle(reach + job.clearance, 30, ground + halves(wall_height)))
   expect plan(job).trials == without_wall.trials
 }
+
+// Forecasts of the timed move on many cables, spread over the job's whole error.
+fn forecasts_between(job: Job, move: Move, offset: Step) -> List<Forecast> {
+  most = F64(job.site.cable - move.lift()) * F64(job.cable_error) / 100.0
+  List.filled_by(20, index => {
+    forecast.predict(move, most * (F64(8 * index + offset) / 80.0 - 1.0))
+  })
+}
+
+test "no cable within the error sways or reaches much further than those that are tried" (
+  sketch: Sketch,
+  stretch: Step,
+  offset: Step,
+) {
+  set_time_limit(120s)
+  var job = sketch.job()
+  job.site.destination *= stretch
+  job.cable_error *= 2
+  job.clearance = 0.5
+
+  made = plan(job)
+  var sway = 0.0, tried = made.sweep
+  for trial in made.trials {
+    sway = max(sway, trial.timed.leftover)
+    tried = tried.join(trial.timed.landing)
+  }
+
+  // A quick lowering jolts the sway, by an amount that's a little different on each cable.
+  slack = sway / 10.0 + 0.002
+  for other in forecasts_between(job, made.timed, offset) {
+    reached = other.crossing.join(other.landing)
+    expect other.leftover <= sway + slack
+    expect F64(tried.left - reached.left) <= slack and F64(reached.right - tried.right) <= slack
+    expect F64(tried.bottom - reached.bottom) <= slack
+    expect F64(made.sweep.bottom - other.crossing.bottom) <= slack
+  }
+}
