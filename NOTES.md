@@ -1,11 +1,6 @@
 # Notes
 
 ## Open questions
-- **Does rule 3 cover every cable up to `--cable-error`, or just those that are tried?** The spec says
-  that the plan is tested with slightly wrong lengths, so five are tried. On a long move, all five can
-  happen to brake at a lucky moment. With `--cable 6 --pane 2x1.5 --to 115 --pulses 2 --cable-error 30`
-  they leave at most 3.9 cm, but a cable that's 26% short leaves 25 cm, which is more than the usual
-  clearance. Covering them all would take a worst-case bound on the sway, and refuse more jobs.
 - **Does "lifted before crossing anything" bind the ordinary move too?** Both moves get the same
   lift, which takes both over everything on the way. But no lift can stop the ordinary move's
   leftover sway from hitting something beside the destination. That's the lesson, so it's shown and
@@ -28,8 +23,11 @@
 - The lever commands acceleration, and not speed. Three pulses get ¼, ½ and ¼ of a full push, and two
   get ½ each. A full push is the limit, or as much less as it takes to fit whole ticks.
 - The hoist starts and stops at once, and only runs while the trolley is still.
-- A wrong cable is off by a share of its length during the traverse: all and half of `--cable-error`,
-  each way. It changes the swing but not the pane's heights, which count from where the pane stood.
+- A wrong cable is off by a share of its length during the traverse. It changes the swing but not the
+  pane's heights, which count from where the pane stood.
+- Five cables are always shown: as measured, and off by all and half of `--cable-error`, each way. The
+  shorter and the longer one that should leave the timed pane the most sway are tried too. Each is
+  shown if it leaves over a millimeter more than all of the five.
 - Leftover sway is how far the middle of the pane goes each way, once it has been lowered.
 - An ordinary pane that hits something is drawn cracked, and swings on as if nothing were there.
   Only its first hit, on the measured cable, is reported.

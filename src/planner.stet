@@ -5,12 +5,16 @@ import ./moves { Move }
 import ./site { Obstacle, Site }
 import ./trolley { Split, Traverse }
 import ./units { Length, Meters, Motors, meters }
+import ./worst_cable
 
 // Every tick is simulated many times over and then animated, so a move can't be endless.
 const longest_move_seconds = 3600.0
 
-// The wrong cables that are tried, as shares of the job's cable error.
+// The cables that are always tried and shown, as shares of the job's cable error.
 const trial_shares = [-1.0, -0.5, 0.0, 0.5, 1.0]
+
+// Sway is printed to the millimeter, so a smaller difference isn't worth showing.
+const visible_sway = 0.001
 
 pub type Percent = Int where 1 <= it <= 50
 
@@ -29,14 +33,24 @@ pub data Trial { percent: F64, cable: F64, timed: Forecast, ordinary: Forecast }
 pub data Plan {
   timed: Move,
   ordinary: Move,
-  trials: List<Trial>,
-  sweep: Sweep,  // what the lift has to keep clear
+  trials: List<Trial>,  // on the evenly spaced cables, and then the worst shorter and longer ones
+  sweep: Sweep,         // what the lift has to keep clear
   ordinary_strike: Strike?,
 }
 
 // The trial whose cable is just as it was measured.
 pub fn Plan.as_measured(self) -> Trial {
   @trials.first_where(trial => trial.percent == 0.0) else panic("one trial has no error")
+}
+
+// The evenly spaced trials, and any other that leaves more sway than they do, by length of cable.
+pub fn Plan.shown_trials(self) -> List<Trial> {
+  (even, worst) = (@trials[..trial_shares.size], @trials[trial_shares.size..])
+  telling = worst.filter(trial => {
+    even.all(other => trial.timed.leftover > other.timed.leftover + visible_sway)
+  })
+
+  (even + telling).sorted_by(trial => trial.percent)
 }
 
 // The seconds that a swing takes during the traverse.
@@ -153,16 +167,20 @@ spec fn is_first_try(site: Site, height: Meters, sweep: Sweep) -> Bool {
 spec fn tries_each_cable(trials: [Trial], timed: Move, ordinary: Move, error: Percent) -> Bool {
   cable = F64(timed.site.cable - timed.lift())
   shares = [-1.0, -0.5, 0.0, 0.5, 1.0]
-  trials.size == 5 and every index in 0..5 {
-    trial = trials[index]
+  are_predictions = every trial in trials {
     extra = cable * trial.percent / 100.0
-    identical(trial.percent, shares[index] * F64(error))
-      and identical(trial.cable, cable + extra)
+    identical(trial.cable, cable + extra)
       and forecast.predict(timed, extra) returns timed_forecast
       and identical(trial.timed, timed_forecast)
       and forecast.predict(ordinary, extra) returns ordinary_forecast
       and identical(trial.ordinary, ordinary_forecast)
   }
+
+  are_predictions
+    and trials.size == 7
+    and identical(trials[5].percent, worst_cable.percent(timed, -error))
+    and identical(trials[6].percent, worst_cable.percent(timed, error))
+    and every index in 0..5 { identical(trials[index].percent, shares[index] * F64(error)) }
 }
 
 // The timed pane keeps its distance as it crosses and as it's lowered. The ordinary one crosses as
@@ -269,8 +287,10 @@ fn try_cables(timed: Move, ordinary: Move, cable_error: Percent) -> List<Trial> 
   claim if succeeds { tries_each_cable(result, timed, ordinary, cable_error) }
 
   cable = F64(timed.site.cable_at(timed.travel_height))
-  trial_shares.map(share => {
-    percent = share * F64(cable_error)
+  var percents = trial_shares.map(share => share * F64(cable_error))
+  percents.push(worst_cable.percent(timed, -cable_error))
+  percents.push(worst_cable.percent(timed, cable_error))
+  percents.map(percent => {
     extra = cable * percent / 100.0
     Trial {
       percent,

@@ -10,8 +10,8 @@ test "the pane is lifted over the van, with room for a dipping corner, and not o
 }
 
 test "three pulses forgive a wrong cable more than two do" {
-  three = plan(yard).trials
-  two = plan(Job { ..yard, split: :in_two }).trials
+  three = plan(yard).shown_trials()
+  two = plan(Job { ..yard, split: :in_two }).shown_trials()
   expect three.map(trial => trial.percent) == [-10.0, -5.0, 0.0, 5.0, 10.0]
   expect three.all(trial => trial.timed.leftover < trial.ordinary.leftover / 200.0)
   expect two.all(trial => trial.timed.leftover < trial.ordinary.leftover / 15.0)
@@ -326,9 +326,11 @@ fn Sketch.job(self) -> Job {
   }
 }
 
-fn extra_cables(job: Job, move: Move) -> List<F64> {
-  cable = F64(job.site.cable - move.lift())
+// The evenly spaced cables, and the two that the plan took for the worst.
+fn extra_cables(job: Job, made: Plan) -> List<F64> {
+  cable = F64(job.site.cable - made.timed.lift())
   List.filled_by(5, index => cable * F64((index - 2) * job.cable_error) / 200.0)
+    + made.trials[5..].map(trial => cable * trial.percent / 100.0)
 }
 
 test "a job keeps its clearance in either direction, between any heights, on two pulses or three" (
@@ -337,7 +339,8 @@ test "a job keeps its clearance in either direction, between any heights, on two
   set_time_limit(120s)
   job = sketch.job()
   made = plan(job)
-  for extra in extra_cables(job, made.timed) {
+  expect made.trials.all(trial => trial.percent.abs() <= F64(job.cable_error))
+  for extra in extra_cables(job, made) {
     expect_timed_gap(job, made.timed, extra)
     expect_ordinary_gap(job, made.ordinary, extra, job.site.obstacles)
   }
@@ -349,7 +352,7 @@ test "a job keeps its clearance in either direction, between any heights, on two
 fn furthest_reach(job: Job, made: Plan) -> Meters {
   ahead = F64(job.site.destination).sign()
   var furthest = 0.0
-  for extra in extra_cables(job, made.timed) {
+  for extra in extra_cables(job, made) {
     trace_edge(made.timed, extra, made.timed.watched_until(), (_, x, _) => {
       furthest = max(furthest, ahead * x)
     })

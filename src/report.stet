@@ -71,7 +71,7 @@ fn commands(title: Str, move: Move) -> Text {
 
 fn trials(plan: Plan) -> Text {
   var rows: List<List<Text>> = [["cable", "length", "ordinary", "timed"]]
-  for trial in plan.trials {
+  for trial in plan.shown_trials() {
     rows.push([
       trial_name(trial),
       "{trial.cable.to_fixed(3)} m",

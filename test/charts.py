@@ -78,7 +78,7 @@ def check_pulse_swings(job, chart, move):
 
 def check_sway(job, chart, move, widest):
     leftover, top_label, *_ = words(chart.shapes)[2:]
-    assert leftover == f"leftover sway ±{move.leftovers[2]:.1f} cm"
+    assert leftover == f"leftover sway ±{move.leftover:.1f} cm"
     expect_near(float(top_label.removesuffix(" cm")), widest * 100, 0.15 + widest / 2)
 
     plumb = chart.level("straight")
@@ -116,7 +116,7 @@ def check_captions(section, move):
         (first_brake.start + 1, "brake"),
         (lower.start - 1, "brake"),
         (lower.start + 1, "lowers the pane"),
-        (lower.end + 1, f"{move.leftovers[2]:.1f} cm each way"),
+        (lower.end + 1, f"{move.leftover:.1f} cm each way"),
     ]:
         shown = shapes(section, step * STEP)
         assert phrase in the("large", shown).text
@@ -132,7 +132,7 @@ def check_charts(job, card, seconds, move, both, cables):
     assert title.lower().startswith(card.get("class"))
     took = float(outcome.split()[1])
     expect_near(took, move.commands[-1].end * STEP, 0.0051)
-    assert outcome.endswith(f"leaves {move.leftovers[2]:.1f} cm of sway")
+    assert outcome.endswith(f"leaves {move.leftover:.1f} cm of sway")
 
     # Both cards have the same scales, so that they can be compared.
     widest = max(abs(state.sway) for each in both for state in each.states)

@@ -14,6 +14,7 @@ class Move:
     commands: list
     states: list
     leftovers: list  # in centimeters, on each cable
+    leftover: float  # on the measured one
     strike: float  # when it's said to hit something, or infinity
 
 
@@ -139,7 +140,7 @@ def check_picture(job, page, ordinary, timed, cables):
     plot, cursor = of_class("plot", everything)[0].box, of_class("cursor", everything)[0].box
     still_at = (cursor[0] - plot[0]) / (plot[2] - plot[0]) * seconds
     assert still_at > timed.commands[-1].end * STEP - 0.001
-    widest = ordinary.leftovers[2]
+    widest = ordinary.leftover
     expect_near(abs(ordinary.states[round(still_at / STEP)].sway) * 100, widest, 0.15 + widest / 200)
 
     ends, full_push = [], ordinary.commands[1].amount

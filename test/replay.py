@@ -97,6 +97,22 @@ def check_last_line(job, line, corners):
     return seconds
 
 
+def read_percents(job, trials):
+    """The five evenly spaced cables are listed, and any other has to leave more sway than they do."""
+    percents = []
+    for name, *_ in trials:
+        amount, way = name.split()
+        sign = {"shorter": -1, "longer": 1, "measured": 0}[way]
+        percents.append(sign and sign * float(amount.removesuffix("%")))
+
+    even = [share * job.cable_error for share in (-1, -0.5, 0, 0.5, 1)]
+    assert percents == sorted({*percents, *even}) and len(percents) <= 7
+    assert (percents[0], percents[-1]) == (even[0], even[-1])
+    sways = {percent: trial[3] for percent, trial in zip(percents, trials)}
+    assert all(sways[each] > max(map(sways.get, even)) for each in percents if each not in even)
+    return percents
+
+
 def check(job):
     """Returns the printed plan."""
     printed = job.run()
@@ -107,7 +123,7 @@ def check(job):
     check_opening(job, opening, timed)
 
     trials = [(name, *map(float, cells)) for name, *cells in TRIAL.findall(table)]
-    assert len(trials) == 5
+    percents = read_percents(job, trials)
     cable, full_push = job.cable - timed[0].amount, ordinary[1].amount
 
     moves = []
@@ -116,10 +132,9 @@ def check(job):
         (3, timed_text, timed, check_timed_gap),
     ]:
         check_commands(job, commands, full_push)
-        for trial, share in zip(trials, [-1, -0.5, 0, 0.5, 1]):
-            percent = share * job.cable_error
-            wrong = f"{abs(percent):g}% {'shorter' if share < 0 else 'longer'}"
-            assert trial[0] == (wrong if share else "as measured")
+        for trial, percent in zip(trials, percents):
+            wrong = f"{abs(percent):g}% {'shorter' if percent < 0 else 'longer'}"
+            assert trial[0] == (wrong if percent else "as measured")
             expect_near(trial[1], cable * (1 + percent / 100), 0.00051)
 
             states, leftover = replay(job, commands, cable * percent / 100)
@@ -129,7 +144,8 @@ def check(job):
         states, _ = replay(job, commands)
         check_limits(job, states)
         check_title(text, commands, states)
-        moves.append(Move(commands, states, [trial[column] for trial in trials], math.inf))
+        leftovers = [trial[column] for trial in trials]
+        moves.append(Move(commands, states, leftovers, leftovers[percents.index(0)], math.inf))
 
     moves[0].strike = check_last_line(job, last_line, outlines(job, moves[0].states))
     check_picture(job, ElementTree.parse("a.svg").getroot(), *moves, [trial[0] for trial in trials])
@@ -163,3 +179,6 @@ assert "hits the floor" in check(Job(3, 4, 1, 4, 1, 1, 20, clearance=0.05, hoist
 check(beside_the_nearest_wall(Job(6, 2, 1.5, 10, 1, 0.8, 20, [van], pulses=2, cable_error=25)))
 dock = Obstacle(-7, -4, 1, "dock")
 check(beside_the_nearest_wall(Job(7, 1, 2, -5, 1.2, 1, 100, [dock], pulses=2, hoist_speed=2)))
+
+# A cable between the evenly spaced ones sways the most, on each side of the measured one.
+assert len(TRIAL.findall(check(Job(6, 2, 1.5, 57, 1, 0.8, 20, pulses=2, cable_error=30)))) == 7

@@ -59,7 +59,7 @@ pub fn draw(plan: Plan) -> Text {
     charts.lever(shot.move, footage.reel),
     charts.pulse_swings(shot.move, footage),
     charts.sway(shot, footage),
-    trial_bars.draw(plan.trials, shot.version),
+    trial_bars.draw(plan.shown_trials(), shot.version),
   ]))
 
   page = Area {
