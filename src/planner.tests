@@ -81,6 +81,14 @@ test "a job that has room beside a tall wall isn't refused beside a lower one" {
   expect plan(job).timed.travel_height < 0.5
 }
 
+test "a job that has a plan over a block isn't refused once the block is gone" {
+  var job = Job { ..yard, split: :in_two }
+  job.site.obstacles = [Obstacle { ..wall, left: 11.23 }, Obstacle { ..van, height: 4 }]
+  expect plan(job) succeeds
+  _ = job.site.obstacles.pop()
+  expect plan(job) succeeds
+}
+
 test "the pane goes from the top of a truck to the top of a scaffold" {
   var job = yard
   job.site.obstacles = [
