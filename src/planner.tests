@@ -440,3 +440,23 @@ test "no cable within the error sways or reaches much further than those that ar
     expect F64(made.sweep.bottom - other.crossing.bottom) <= slack
   }
 }
+
+test "a job isn't refused for a wall that it keeps clear of with some twentieth of the whole lift" (
+  sketch: Sketch,
+  step: Step,
+) {
+  set_time_limit(120s)
+  var job = Sketch { ..sketch, platforms: (none, none), block: none }.job()
+  lift = Meters.units((job.site.cable - job.shortest_cable).units * (6 + step) / 20)
+  (timed, ordinary) = (move_at(job, lift, job.split), move_at(job, lift, :whole))
+  var reach: Meters = 0
+  for trial in try_cables(timed, ordinary, job.cable_error) {
+    swept = trial.timed.crossing.join(trial.timed.landing)
+    reach = max(reach, max(-swept.left, swept.right))
+  }
+
+  job.site.obstacles.push(sketch.obstacle(reach + job.clearance, 30, 20))
+  made = plan(job)
+  expect made.timed.lift() <= lift
+  for extra in extra_cables(job, made) { expect_timed_gap(job, made.timed, extra) }
+}
