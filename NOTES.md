@@ -39,8 +39,9 @@
   - a tick is longer than a quarter of a swing
   - either move would slacken the cable or swing the pane up to the rail
   - the animation would last more than an hour
-- The lift is raised until it's safe, and higher ones aren't tried. So a job may be refused though
-  another height would happen to leave less sway.
+- The lift is raised until the traverse is clear. If that gives no safe plan, each higher twentieth of
+  what the hoist can wind in is tried, and the first safe one is taken. If none is, the refusal is
+  about the low lift, and a height between the twentieths might still have been safe.
 - Lengths, places and motor limits have up to three decimals, and go up to 1000. A length is at least
   0.01 m.
 - With `-o -`, the picture goes to standard output and the plan to standard error.

@@ -13,6 +13,9 @@ const longest_move_seconds = 3600.0
 // The cables that are always tried and shown, as shares of the job's cable error.
 const trial_shares = [-1.0, -0.5, 0.0, 0.5, 1.0]
 
+// If the lowest lift isn't safe, higher ones are tried, in this many steps to the top.
+const lift_steps = 20
+
 // Sway is printed to the millimeter, so a smaller difference isn't worth showing.
 const visible_sway = 0.001
 
@@ -88,8 +91,7 @@ pub fn Refusal.explain(self, job: Job) -> Text {
   }
 }
 
-// Finds a low travel height that's safe. The height sets the swing's period, which sets the pulses,
-// which set the swing, so this raises it a step at a time until nothing is in the way.
+// Finds a low travel height that's safe.
 pub fn plan(job: Job) -> Plan {
   // Both moves do this job, with one lift that the hoist can make.
   claim if succeeds { is_for(job, result.timed) and is_for(job, result.ordinary) }
@@ -114,24 +116,62 @@ pub fn plan(job: Job) -> Plan {
   if job.site.destination == 0 { fail Refusal.goes_nowhere }
   check_pickup(job.site)
 
-  var height = job.site.pickup_height()
-  var sweep = still_sweep(job.site, job.site.destination)
-  loop {
-    invariant is_first_try(job.site, height, sweep)
-      or (is_above_both_ends(job, height)
-        and not keeps_clear(sweep, job.site.obstacles, job.clearance))
+  site = job.site
+  least = next_height(job, site.pickup_height(), still_sweep(site, site.destination))
+  found = try_lowest(job, least) catch refusal { try_higher(job, least) else fail refusal }
+  Attempt { timed, ordinary, trials, sweep } = take found
+  ordinary_strike = forecast.first_strike(ordinary)
+  Plan { timed, ordinary, trials, sweep, ordinary_strike }
+}
 
-    height = next_height(job, height, sweep)
-    timed = move_at(job, height, job.split)
-    ordinary = move_at(job, height, :whole)
-    trials = try_cables(timed, ordinary, job.cable_error)
-    sweep = swept_by(trials)
-    if sweep.missing_height(job.site.obstacles, job.clearance) is none {
-      for trial in trials { check_landing(job, trial.timed.landing) }
-      ordinary_strike = forecast.first_strike(ordinary)
-      return Plan { timed, ordinary, trials, sweep, ordinary_strike }
-    }
+// Both moves at one height and what they would do, whether or not that's safe.
+data Attempt { timed: Move, ordinary: Move, trials: List<Trial>, sweep: Sweep }
+
+// The height sets the swing's period, which sets the pulses, which set the swing. So this raises it
+// from `least` a step at a time, until nothing is in the way.
+fn try_lowest(job: Job, least: Meters) -> Attempt {
+  claim if succeeds and is_in_range(job, least) { is_acceptable(job, result) }
+
+  var made = try_height(job, least)
+  while made.sweep.missing_height(job.site.obstacles, job.clearance) is not none {
+    invariant is_prediction(job, made)
+    invariant if is_in_range(job, least) { is_in_range(job, made.timed.travel_height) }
+
+    made = try_height(job, next_height(job, made.timed.travel_height, made.sweep))
   }
+
+  check_landings(job, made.trials)
+  made
+}
+
+// A shorter cable often leaves less sway, so a higher lift may fit where the lowest doesn't.
+fn try_higher(job: Job, least: Meters) -> Attempt? {
+  claim if result is some(made) and is_in_range(job, least) { is_acceptable(job, made) }
+
+  whole_lift = job.site.cable - job.shortest_cable
+  for step in 1..=lift_steps {
+    height = job.site.pickup_height() + Meters.units(whole_lift.units * step / lift_steps)
+    if height <= least { continue }
+
+    made = try_height(job, height) catch _ { continue }
+    if made.sweep.missing_height(job.site.obstacles, job.clearance) is not none { continue }
+
+    check_landings(job, made.trials) catch _ { continue }
+    return made
+  }
+
+  none
+}
+
+fn try_height(job: Job, height: Meters) -> Attempt {
+  claim if succeeds {
+    is_prediction(job, result) and result.timed.travel_height == height
+  }
+
+  timed = move_at(job, height, job.split)
+  ordinary = move_at(job, height, :whole)
+  trials = try_cables(timed, ordinary, job.cable_error)
+  Attempt { timed, ordinary, trials, sweep: swept_by(trials) }
 }
 
 // The report says that the timed move hits nothing. So on any of the cables, no point that it's
@@ -158,8 +198,32 @@ spec fn is_above_both_ends(job: Job, height: Meters) -> Bool {
   height >= max(job.site.pickup_height(), job.site.landing_height()) + job.clearance
 }
 
+spec fn is_in_range(job: Job, height: Meters) -> Bool {
+  is_above_both_ends(job, height) and job.site.cable_at(height) >= job.shortest_cable
+}
+
 spec fn is_first_try(site: Site, height: Meters, sweep: Sweep) -> Bool {
   height == site.pickup_height() and sweep == still_sweep(site, site.destination)
+}
+
+// The moves are the job's, at one height, and the rest is what they would do.
+spec fn is_prediction(job: Job, made: Attempt) -> Bool {
+  Attempt { timed, ordinary, trials, sweep } = made
+  is_for(job, timed)
+    and timed.run.split == job.split
+    and is_for(job, ordinary)
+    and ordinary.run.split == :whole
+    and ordinary.travel_height == timed.travel_height
+    and tries_each_cable(trials, timed, ordinary, job.cable_error)
+    and every trial in trials {
+      covers(sweep, trial.timed.crossing) and sweep.bottom <= trial.ordinary.crossing.bottom
+    }
+}
+
+spec fn is_acceptable(job: Job, made: Attempt) -> Bool {
+  is_prediction(job, made)
+    and is_in_range(job, made.timed.travel_height)
+    and every trial in made.trials { is_safe(job, trial) }
 }
 
 // Each trial is what these two moves would do on its own cable, and no cable is left out. The
@@ -230,6 +294,7 @@ fn next_height(job: Job, height: Meters, sweep: Sweep) -> Meters {
   }
 
   claim if succeeds and is_first_try(job.site, height, sweep) { is_above_both_ends(job, result) }
+  claim if succeeds { job.site.cable_at(result) >= job.shortest_cable }
 
   Job { site, clearance, .. } = job
   route = Sweep { ..still_sweep(site, site.destination), bottom: sweep.bottom }
@@ -249,16 +314,21 @@ fn next_height(job: Job, height: Meters, sweep: Sweep) -> Meters {
   fail Refusal.lift_too_high(needed: raised - site.pickup_height(), over: over)
 }
 
-fn check_landing(job: Job, sweep: Sweep) {
-  claim succeeds == lands_clear(sweep, job.site.obstacles, job.site.landing_height(), job.clearance)
-
-  ground = job.site.landing_height()
-  if sweep.tallest_near(job.site.obstacles, job.clearance) is some(tallest)
-      and tallest.height > ground {
-    fail Refusal.too_close(tallest)
+fn check_landings(job: Job, trials: [Trial]) {
+  claim succeeds == every trial in trials {
+    lands_clear(trial.timed.landing, job.site.obstacles, job.site.landing_height(), job.clearance)
   }
 
-  if sweep.bottom <= ground { fail Refusal.sways_into_landing }
+  ground = job.site.landing_height()
+  for trial in trials {
+    sweep = trial.timed.landing
+    if sweep.tallest_near(job.site.obstacles, job.clearance) is some(tallest)
+        and tallest.height > ground {
+      fail Refusal.too_close(tallest)
+    }
+
+    if sweep.bottom <= ground { fail Refusal.sways_into_landing }
+  }
 }
 
 fn move_at(job: Job, travel_height: Meters, split: Split) -> Move {

@@ -162,13 +162,14 @@ test "a tick may last a quarter of a swing, and a move an hour" {
   expect move_at(job, 2.8, job.split) fails :too_slow
 }
 
-test "a leftover sway that would knock a corner is refused" {
-  expect plan(Job {
-    ..yard,
-    split: :in_two,
-    cable_error: 30,
-    clearance: 0.01,
-  }) fails :sways_into_landing
+test "a leftover sway that would knock a corner takes a higher lift, or else is refused" {
+  var job = Job { ..yard, split: :in_two, cable_error: 30, clearance: 0.01 }
+  made = plan(job)
+  expect made.timed.travel_height > 3
+  for extra in extra_cables(job, made) { expect_timed_gap(job, made.timed, extra) }
+
+  job.shortest_cable = 3
+  expect plan(job) fails :sways_into_landing
 }
 
 // The point is at least `gap` above the floor, and that far above or beside each obstacle.
@@ -379,6 +380,7 @@ test "a wall may stand just the clearance beyond the widest swing on any cable, 
   job.site.obstacles.push(sketch.obstacle(reach + job.clearance, 30, 20))
   expect plan(job).timed.travel_height == made.timed.travel_height
   job.site.obstacles.push(sketch.obstacle(reach + job.clearance - 0.001, 30, 20))
+  job.shortest_cable = job.site.cable - made.timed.lift()  // A higher lift might sway less.
   expect plan(job) fails :too_close(Obstacle { height: 20, .. })
 }
 
