@@ -99,6 +99,18 @@ test "the pane goes from the top of a truck to the top of a scaffold" {
   expect timed.end_height == 4.2 and timed.lift() == timed.travel_height - 1
 }
 
+test "the pane can start and end where two platforms meet" {
+  var job = yard
+  job.site.obstacles = [
+    Obstacle { left: -2, right: 0, height: 1 },
+    Obstacle { left: 0, right: 2, height: 1 },
+    Obstacle { left: 7, right: 10, height: 2 },
+    Obstacle { left: 10, right: 13, height: 2 },
+  ]
+  timed = plan(job).timed
+  expect timed.end_height == 2.2 and timed.lift() == timed.travel_height - 1
+}
+
 fn plan_with(change: fn(edit Job)) -> Plan {
   var job = yard
   change(edit job)
