@@ -17,6 +17,13 @@ pub data Site {
 fn Site.support(self, place: Position) -> Meters {
   claim @stands_at(place, result)
 
+  // It's never put down inside something solid, even if that's made of two obstacles that touch.
+  claim every one in @obstacles, other in @obstacles {
+    if one.left < place < other.right and other.left <= one.right {
+      result >= min(one.height, other.height)
+    }
+  }
+
   var height: Meters = 0
   for obstacle in @obstacles {
     if obstacle.left < place < obstacle.right { height = max(height, obstacle.height) }
