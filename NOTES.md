@@ -19,7 +19,8 @@
 
 ## Other rules
 - The pane starts on the tallest thing under its middle. It ends hanging `--clearance` above what's
-  under its middle at the destination, so that its leftover sway can be seen.
+  under its middle at the destination, so that its leftover sway can be seen. An edge that's exactly
+  under its middle doesn't count, but a joint between two things does.
 - The lever commands acceleration, and not speed. Three pulses get ¼, ½ and ¼ of a full push, and two
   get ½ each. A full push is the limit, or as much less as it takes to fit whole ticks.
 - The hoist starts and stops at once, and only runs while the trolley is still.

@@ -24,25 +24,30 @@ fn Site.support(self, place: Position) -> Meters {
     }
   }
 
+  min(@top_of(place - 0.001, place), @top_of(place, place + 0.001))
+}
+
+// It rests on the lower of the millimeters to each side, so a joint holds it and an edge doesn't.
+spec fn Site.stands_at(self, place: Position, height: Meters) -> Bool {
+  height == min(@top_of(place - 0.001, place), @top_of(place, place + 0.001))
+}
+
+// The height of the tallest obstacle that spans `from` to `to`, or of the floor if there's none.
+fn Site.top_of(self, from: Meters, to: Meters) -> Meters {
+  claim every obstacle in @obstacles {
+    if obstacle.left <= from and to <= obstacle.right { obstacle.height <= result }
+  }
+
+  claim result == 0 or any obstacle in @obstacles {
+    obstacle.left <= from and to <= obstacle.right and obstacle.height == result
+  }
+
   var height: Meters = 0
   for obstacle in @obstacles {
-    if obstacle.left < place < obstacle.right { height = max(height, obstacle.height) }
+    if obstacle.left <= from and to <= obstacle.right { height = max(height, obstacle.height) }
   }
 
   height
-}
-
-// This is the height of the tallest obstacle at `place`, or of the floor if there's none.
-spec fn Site.stands_at(self, place: Position, height: Meters) -> Bool {
-  is_above_all = every obstacle in @obstacles {
-    if obstacle.left < place < obstacle.right { obstacle.height <= height }
-  }
-
-  is_on_one = any obstacle in @obstacles {
-    obstacle.left < place < obstacle.right and obstacle.height == height
-  }
-
-  is_above_all and (is_on_one or height == 0)
 }
 
 pub fn Site.pickup_height(self) -> Meters {

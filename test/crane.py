@@ -57,7 +57,10 @@ class Job:
         return done.stdout if done.returncode == 0 else None
 
     def support(self, place):
-        return max([0] + [each.height for each in self.obstacles if each.left < place < each.right])
+        def top(at):
+            return max([0] + [each.height for each in self.obstacles if each.left < at < each.right])
+
+        return min(top(place - 0.0005), top(place + 0.0005))
 
     def rail(self):
         return self.support(0) + self.height + self.cable
