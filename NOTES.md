@@ -4,7 +4,18 @@
 - **Does "lifted before crossing anything" bind the ordinary move too?** Both moves get the same
   lift, which takes both over everything on the way. But no lift can stop the ordinary move's
   leftover sway from hitting something beside the destination. That's the lesson, so it's shown and
-  reported, and not refused.
+  reported, and not refused. Nor is the lift raised for what only the ordinary swing comes near, which
+  can be a few centimeters further behind the pickup than the timed one.
+- **Is `--cable-error` a share of the cable at the pickup, or during the traverse?** It's the latter.
+  In README.md's yard, 10% is 32 cm and leaves 0.4 cm of sway. If the 6 m at the pickup were 10% off,
+  that would be 60 cm, and leave 1.3 cm.
+- **Should a long tick be refused sooner?** Pulses are spaced by the nearest whole tick, so a long one
+  cancels only part of the swing. `--cable 6 --pane 2x1.5 --to 10 --obstacle 3,6,1.4 --pulses 2
+  --tick 1000` leaves 11 cm, against the ordinary 63 cm. The figures say so and the clearance is kept,
+  but a caption still says that the swings have canceled.
+- **Is it enough that the worst cable is picked by theory?** One that isn't tried can take up a little
+  of `--clearance`: under 1 cm in a search at 10% error, and 7 cm at 50%. Ruling that out would take a
+  margin on every job, and refuse some that are safe.
 - **Should a plan ever have several lifts and traverses?** It has one lift, one traverse and one
   lowering. Obstacles stand on the floor, so stopping to hoist between them would only be slower.
 
