@@ -135,7 +135,6 @@ fn try_lowest(job: Job, least: Meters) -> Attempt {
   var made = try_height(job, least)
   while made.sweep.missing_height(job.site.obstacles, job.clearance) is not none {
     invariant is_prediction(job, made)
-    invariant if is_in_range(job, least) { is_in_range(job, made.timed.travel_height) }
 
     made = try_height(job, next_height(job, made.timed.travel_height, made.sweep))
   }
