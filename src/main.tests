@@ -9,10 +9,21 @@ const yard =
 const hop = "--cable 2 --pane 1x1 --to 1"
 const yard_report: Str = embed "../test/yard.txt"
 
+// Each file has a job's options on its first line, and then the plan that's printed for it.
+const plans = embed "../test/plans/"
+
 test "the plan is printed, and the picture is saved" with scenarios {
   with_tool(() => {
     expect run_command(yard) == CommandResult { stdout: yard_report }
     expect read_file("a.svg") is some(picture) and picture.ends_with("</svg>\n")
+  })
+}
+
+test "each job in test/plans prints its plan" with scenarios {
+  (_, file) = each(plans)
+  (options, some(printed)) = file.utf8_lossy().cut('\n') else panic("a plan follows the options")
+  with_tool(() => {
+    expect run_command(options) == CommandResult { stdout: printed }
   })
 }
 

@@ -1,5 +1,6 @@
 import ../planner
-import ../samples { yard }
+import ../samples { van, yard }
+import ../site { Obstacle }
 import ./footage { Footage }
 
 test "the captions follow the move, one at a time" {
@@ -17,4 +18,16 @@ test "a move that's too short to coast has no caption for coasting" {
   captions = script(footage.shots[1], footage.reel)
   expect captions.size == 5
     and captions.all(caption => caption.words != commentary(:timed, :coasting))
+}
+
+test "on a tick of a second, the captions say what's left of the swing" {
+  var job = planner.Job { ..yard, split: :in_two }
+  job.site.obstacles = [Obstacle { ..van, height: 1.4 }]
+  job.motors.tick_ms = 1000
+  footage = Footage(planner.plan(job))
+  expect script(footage.shots[1], footage.reel)[1..4].map(caption => caption.words) == [
+    "Smaller pushes, timed against the swing as nearly as whole ticks allow.",
+    "The pushes leave about 19.3% of the swing that one full push would start.",
+    "The brakes are timed in the same way, so they leave some of their swing too.",
+  ]
 }
