@@ -1,5 +1,5 @@
 import math { pi }
-import ./samples { long_haul, trace_edge, van, wall, yard }
+import ./samples { frequency, long_haul, trace_edge, van, wall, yard }
 import ./site { Pane }
 
 test "the pane is lifted over the van, with room for a dipping corner, and not over the wall" {
@@ -221,11 +221,6 @@ fn expect_ordinary_gap(job: Job, move: Move, extra_cable: F64, obstacles: [Obsta
   })
 
   expect too_close == 0
-}
-
-// The textbook's small swing of a rigid pane, in radians a second.
-fn frequency(pane: Pane, arm: F64) -> F64 {
-  (9.80665 * arm / (arm * arm + (F64(pane.width).powi(2) + F64(pane.height).powi(2)) / 12.0)).sqrt()
 }
 
 // The timed move leaves what small-swing theory gives for the ordinary push and brake, if they're

@@ -30,6 +30,11 @@ pub const long_haul = Job {
   cable_error: 30,
 }
 
+// The textbook's small swing of a rigid pane, in radians a second.
+pub fn frequency(pane: Pane, arm: F64) -> F64 {
+  (9.80665 * arm / (arm * arm + (F64(pane.width).powi(2) + F64(pane.height).powi(2)) / 12.0)).sqrt()
+}
+
 // Follows points all around the pane's edge, with none of the planner's geometry.
 pub fn trace_edge(move: Move, extra_cable: F64, ticks: Int, visit: fn(Stage, F64, F64)) {
   (width, height) = (F64(move.site.pane.width), F64(move.site.pane.height))

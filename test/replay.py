@@ -20,8 +20,24 @@ def figures(text):
     return [float(figure) for figure in re.findall(r"-?\d+(?:\.\d+)?", text)]
 
 
+def check_timing(job, lines, spacing, swing):
+    if abs(spacing - swing / 2) <= 0.02 * swing / 2:
+        [line] = lines
+        assert line.startswith("So the pulses start half a swing apart"), line
+        return
+
+    assert lines[0].startswith("Half a swing is"), lines
+    (half_swing, apart, _, _), [share] = map(figures, lines)
+    expect_near(half_swing, swing / 2, 0.0051)
+    expect_near(apart, spacing, 0.0051)
+    expect_near(share, 100 * abs(math.cos(math.pi * spacing / swing)) ** (job.pulses - 1), 0.051)
+
+
 def check_opening(job, text, timed):
-    start, to, height, cable, period, gap, tick = figures(text)
+    route, hanging, *timing, overlap = text.splitlines()
+    assert overlap == "Any pulses that overlap add up."
+    (start, to, height), (cable, period) = figures(route), figures(hanging)
+    gap, tick = figures(timing[0])[-2:]
     assert (start, to, tick) == (0, job.to, job.tick)
     expect_near(height, job.support(0) + timed[0].amount, 1e-9)
     expect_near(cable, job.cable - timed[0].amount, 1e-9)
@@ -30,6 +46,7 @@ def check_opening(job, text, timed):
     swing = math.tau * math.sqrt(job.inertia(arm) / GRAVITY / arm)
     expect_near(period, swing, 0.0051)
     expect_near(gap * tick * STEP, swing / 2, tick * STEP / 2)
+    check_timing(job, timing, gap * tick * STEP, swing)
     for kind in ("push", "brake"):
         starts = [command.start for command in timed if command.name.endswith(kind)]
         assert starts == [starts[0] + index * gap * tick for index in range(job.pulses)]
@@ -182,3 +199,6 @@ check(beside_the_nearest_wall(Job(7, 1, 2, -5, 1.2, 1, 100, [dock], pulses=2, ho
 
 # A cable between the evenly spaced ones sways the most, on each side of the measured one.
 assert len(TRIAL.findall(check(Job(6, 2, 1.5, 57, 1, 0.8, 20, pulses=2, cable_error=30)))) == 7
+
+# No whole number of these ticks is near half a swing.
+assert "So they leave about" in check(Job(6, 2, 1.5, -8, 1, 0.8, 700, [], pulses=2))
