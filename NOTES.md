@@ -9,10 +9,6 @@
 - **Is `--cable-error` a share of the cable at the pickup, or during the traverse?** It's the latter.
   In README.md's yard, 10% is 32 cm and leaves 0.4 cm of sway. If the 6 m at the pickup were 10% off,
   that would be 60 cm, and leave 1.3 cm.
-- **Should a long tick be refused sooner?** Pulses are spaced by the nearest whole tick, so a long one
-  cancels only part of the swing. `--cable 6 --pane 2x1.5 --to 10 --obstacle 3,6,1.4 --pulses 2
-  --tick 1000` leaves 11 cm, against the ordinary 63 cm. The figures say so and the clearance is kept,
-  but a caption still says that the swings have canceled.
 - **Is it enough that the worst cable is picked by theory?** One that isn't tried can take up a little
   of `--clearance`: under 1 cm in a search at 10% error, and 7 cm at 50%. Ruling that out would take a
   margin on every job, and refuse some that are safe.
@@ -25,8 +21,11 @@
 3. The pane is lifted before it crosses anything that its predicted swing could touch, even if the
    cable's length is slightly wrong. If that can't be done, I'm told why, and get no plan.
 4. Both moves start at rest at the pickup, and stop at rest exactly at my destination.
-5. The timed pushes really cancel the swing, and the sway that I'm shown is what a pendulum would do.
-6. The picture shows the same moves as the printed plan.
+5. The timed pushes cancel the swing as nearly as whole ticks allow, and the sway that I'm shown is
+   what a pendulum would do.
+6. I'm told that the pulses are half a swing apart only when they are, within 2%.
+7. The picture shows the same moves as the printed plan, and never disagrees with it about the
+   pulses' spacing.
 
 ## Other rules
 - The pane starts on the tallest thing under its middle. It ends hanging `--clearance` above what's
@@ -34,6 +33,11 @@
   under its middle doesn't count, but a joint between two things does.
 - The lever commands acceleration, and not speed. Three pulses get ¼, ½ and ¼ of a full push, and two
   get ½ each. A full push is the limit, or as much less as it takes to fit whole ticks.
+- Pulses are spaced by the whole number of ticks that's nearest to half a swing. If that's off by more
+  than 2% of half a swing, the job isn't refused. The plan gives both times, and the share of one full
+  push's swing that's left: |cos(π × spacing ÷ a swing's time)| for two pulses, and its square for
+  three, from unrounded figures on the measured cable. The timed move's captions then don't say that
+  the swings cancel, and the one for coasting, if it coasts, gives that share.
 - The hoist starts and stops at once, and only runs while the trolley is still.
 - A wrong cable is off by a share of its length during the traverse. It changes the swing but not the
   pane's heights, which count from where the pane stood.

@@ -1,4 +1,5 @@
 // Plans a job's timed move, and an ordinary one to compare it with.
+import math { pi }
 import ./clearance { Sweep, is_in_the_open, keeps_clear, lands_clear, reaches }
 import ./forecast { Forecast, Strike }
 import ./moves { Move }
@@ -18,6 +19,9 @@ const lift_steps = 20
 
 // Sway is printed to the millimeter, so a smaller difference isn't worth showing.
 const visible_sway = 0.001
+
+// Pulses count as half a swing apart if they're off by no more than this share of half a swing.
+const spacing_tolerance = 0.02
 
 pub type Percent = Int where 1 <= it <= 50
 
@@ -58,6 +62,17 @@ pub fn Plan.shown_trials(self) -> List<Trial> {
 
 // The seconds that a swing takes during the traverse.
 pub fn Plan.period(self) -> F64 { moves.hanging_at(@timed.site, @timed.travel_height).period() }
+
+// The seconds from the start of one timed pulse to the start of the next.
+pub fn Plan.spacing(self) -> F64 { @timed.seconds(@timed.run.gap) }
+
+// The share of one full push's swing that the timed pushes leave, or none if they're half a swing
+// apart.
+pub fn Plan.uncanceled_share(self) -> F64? {
+  half_swing = @period() / 2.0
+  if (@spacing() - half_swing).abs() <= spacing_tolerance * half_swing { return none }
+  (pi * @spacing() / @period()).cos().abs().powi(@timed.run.split.pulses - 1)
+}
 
 pub type Refusal =
   | goes_nowhere

@@ -35,6 +35,20 @@ pub fn describe_strike(strike: Strike) -> Text {
   "hits {strike.obstacle?.title() else "the floor"} after {seconds(strike.seconds)}"
 }
 
+pub fn describe_uncanceled(share: F64) -> Text {
+  "about {(share * 100.0).to_fixed(1)}% of the swing that one full push would start"
+}
+
+fn timing(plan: Plan) -> Text {
+  ticks = "{plan.timed.run.gap} ticks of {plan.timed.run.motors.tick_ms} ms"
+  share =
+    plan.uncanceled_share() else return "So the pulses start half a swing apart, which is {ticks}."
+  """
+    Half a swing is {seconds(plan.period() / 2.0)}, but the pulses start {seconds(plan.spacing())} apart, which is {ticks}.
+    So they leave {describe_uncanceled(share)}.
+    """
+}
+
 // The first column is aligned to the left, and the others to the right.
 fn columns(rows: [List<Text>]) -> Text {
   alignments =
@@ -84,7 +98,7 @@ fn trials(plan: Plan) -> Text {
 }
 
 pub fn describe(plan: Plan) -> Text {
-  Move { site, run, travel_height, .. } = plan.timed
+  Move { site, travel_height, .. } = plan.timed
   outcome = if plan.ordinary_strike is some(strike) {
     describe_strike(strike)
   } else {
@@ -94,7 +108,7 @@ pub fn describe(plan: Plan) -> Text {
   """
     Both moves take the trolley from 0 m to {meters(site.destination)}, with the pane {meters(travel_height)} above the floor.
     There it hangs on {meters(site.cable_at(travel_height))} of cable, and a swing takes {seconds(plan.period())}.
-    So the pulses start half a swing apart, which is {run.gap} ticks of {run.motors.tick_ms} ms.
+    {timing(plan)}
     Any pulses that overlap add up.
 
     {commands("Timed move", plan.timed)}

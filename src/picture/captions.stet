@@ -1,6 +1,7 @@
 // The running commentary under a crane.
 import markup
-import ../report { centimeters, describe_strike }
+import ../planner { Plan }
+import ../report { centimeters, describe_strike, describe_uncanceled }
 import ../units { meters }
 import ./footage { Shot, Version }
 import ./svg { Reel, Section, section_width }
@@ -16,18 +17,28 @@ table commentary(version: Version, phase: Phase) -> Str {
   :timed    | :braking  => "The brakes are timed in the same way, so their swings cancel too."
 }
 
+// Whole ticks can't always put the timed pulses half a swing apart.
+fn explain(plan: Plan, version: Version, phase: Phase) -> Text {
+  (:timed, some(share)) = (version, plan.uncanceled_share()) else return commentary(version, phase)
+  match phase {
+    :pushing => "Smaller pushes, timed against the swing as nearly as whole ticks allow."
+    :coasting => "The pushes leave {describe_uncanceled(share)}."
+    :braking => "The brakes are timed in the same way, so they leave some of their swing too."
+  }
+}
+
 data Caption { from: F64, until: F64, words: Text }
 
-fn script(shot: Shot, reel: Reel) -> List<Caption> {
+fn script(plan: Plan, shot: Shot, reel: Reel) -> List<Caption> {
   move = shot.move
   pulses = move.run.pulses()
   (last_push, first_brake) = (pulses[pulses.size / 2 - 1], pulses[pulses.size / 2])
   lifted = move.start(:traverse)
   cues: List<(Int, Text)> = [
     (0, "First a lift of {meters(move.lift())}, to clear all that's on the way."),
-    (lifted, commentary(shot.version, :pushing)),
-    (lifted + min(last_push.end, first_brake.start), commentary(shot.version, :coasting)),
-    (lifted + first_brake.start, commentary(shot.version, :braking)),
+    (lifted, explain(plan, shot.version, :pushing)),
+    (lifted + min(last_push.end, first_brake.start), explain(plan, shot.version, :coasting)),
+    (lifted + first_brake.start, explain(plan, shot.version, :braking)),
     (move.start(:lower), "The trolley has stopped, and the hoist lowers the pane."),
     (
       move.start(:hang),
@@ -45,9 +56,9 @@ fn script(shot: Shot, reel: Reel) -> List<Caption> {
   captions
 }
 
-pub fn draw(shot: Shot, reel: Reel) -> Section {
+pub fn draw(plan: Plan, shot: Shot, reel: Reel) -> Section {
   middle = section_width / 2.0
-  var drawing = Html.join(script(shot, reel).map(caption => {
+  var drawing = Html.join(script(plan, shot, reel).map(caption => {
     reel.during(caption.from, caption.until, svg.text("large middle", middle, 20.0, caption.words))
   }))
 

@@ -4,8 +4,9 @@ import ../site { Obstacle }
 import ./footage { Footage }
 
 test "the captions follow the move, one at a time" {
-  footage = Footage(planner.plan(yard))
-  captions = script(footage.shots[1], footage.reel)
+  plan = planner.plan(yard)
+  footage = Footage(plan)
+  captions = script(plan, footage.shots[1], footage.reel)
   expect captions.map(caption => caption.from) == [0.0, 3.76, 9.06, 13.76, 19.06, 22.56]
   expect captions.map(caption => caption.until)
     == [3.76, 9.06, 13.76, 19.06, 22.56, footage.reel.seconds]
@@ -14,8 +15,9 @@ test "the captions follow the move, one at a time" {
 test "a move that's too short to coast has no caption for coasting" {
   var job = yard
   job.site.destination = 0.5
-  footage = Footage(planner.plan(job))
-  captions = script(footage.shots[1], footage.reel)
+  plan = planner.plan(job)
+  footage = Footage(plan)
+  captions = script(plan, footage.shots[1], footage.reel)
   expect captions.size == 5
     and captions.all(caption => caption.words != commentary(:timed, :coasting))
 }
@@ -24,8 +26,9 @@ test "on a tick of a second, the captions say what's left of the swing" {
   var job = planner.Job { ..yard, split: :in_two }
   job.site.obstacles = [Obstacle { ..van, height: 1.4 }]
   job.motors.tick_ms = 1000
-  footage = Footage(planner.plan(job))
-  expect script(footage.shots[1], footage.reel)[1..4].map(caption => caption.words) == [
+  plan = planner.plan(job)
+  footage = Footage(plan)
+  expect script(plan, footage.shots[1], footage.reel)[1..4].map(caption => caption.words) == [
     "Smaller pushes, timed against the swing as nearly as whole ticks allow.",
     "The pushes leave about 19.3% of the swing that one full push would start.",
     "The brakes are timed in the same way, so they leave some of their swing too.",

@@ -55,7 +55,7 @@ pub fn draw(plan: Plan) -> Text {
   cards = footage.shots.map(shot => card(shot, [
     heading(shot),
     Section { height: camera.area.height, drawing: scene.draw(camera, shot, footage.reel) },
-    captions.draw(shot, footage.reel),
+    captions.draw(plan, shot, footage.reel),
     charts.lever(shot.move, footage.reel),
     charts.pulse_swings(shot.move, footage),
     charts.sway(shot, footage),
