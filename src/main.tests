@@ -78,6 +78,14 @@ test "a job with no safe plan exits with 1, and says why" with scenarios {
         + "Leave more room, or lower --clearance\n",
     }
 
+    // No lift is high enough to leave as little sway as this wall needs.
+    beside_wall = "--cable 6 --pane 2x1.5 --to 10 --pulses 2 --obstacle 11.202,12,7,wall -o a.svg"
+    expect run_command(beside_wall) == CommandResult {
+      exit_code: 1,
+      stderr: "glassmove: the pane or its swing would come within 0.2 m of the wall at 11.202 m. "
+        + "Leave more room, or lower --clearance\n",
+    }
+
     expect read_file("a.svg") is none
   })
 }

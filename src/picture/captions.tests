@@ -1,5 +1,5 @@
 import ../planner
-import ../samples { van, yard }
+import ../samples { van, wall, yard }
 import ../site { Obstacle }
 import ./footage { Footage }
 
@@ -33,4 +33,13 @@ test "on a tick of a second, the captions say what's left of the swing" {
     "The pushes leave about 19.3% of the swing that one full push would start.",
     "The brakes are timed in the same way, so they leave some of their swing too.",
   ]
+}
+
+test "under both cranes, the first caption says that a lift beside a wall is for the swing" {
+  var job = planner.Job { ..yard, split: :in_two }
+  job.site.obstacles = [Obstacle { ..wall, left: 11.21 }]
+  plan = planner.plan(job)
+  footage = Footage(plan)
+  expect script(plan, footage.shots[each(0, 1)], footage.reel)[0].words
+    == "First a lift of 5.5 m, which is higher than the way needs because of the swing."
 }
