@@ -90,6 +90,53 @@ test "a job with no safe plan exits with 1, and says why" with scenarios {
   })
 }
 
+// Jobs whose lowest lift is refused, for each reason that a higher one can mend.
+const raised_jobs: List<(Text, Text)> = [
+  (
+    "--cable 6 --pane 2x1.5 --to 10 --pulses 2 --obstacle 11.21,12,7,wall",
+    "the pane or its swing would come within 0.2 m of the wall at 11.21 m",
+  ),
+  (
+    "--cable 6 --pane 2x1.5 --to 10 --pulses 2 --cable-error 30 --clearance 0.01",
+    "the leftover sway would knock a corner of the pane as it's lowered",
+  ),
+  (
+    "--cable 1 --pane 6x0.5 --to 5 --shortest-cable 0.1",
+    "the pane would swing up to the rail or slacken its cable",
+  ),
+  (
+    "--cable 2 --pane 6x0.5 --to 3 --pulses 2 --tick 938",
+    "a swing takes 3.74 s, and pulses can't be timed against it "
+      + "unless --tick is at most a quarter of that",
+  ),
+  (
+    "--cable 6 --pane 2x1.5 --to 35.82 --speed 0.01 --hoist-speed 100 --tick 100",
+    "the move would take more than an hour to show",
+  ),
+]
+
+test "whatever was wrong with the lowest lift is told, with no advice" with scenarios {
+  set_time_limit(120s)
+  (options, reason) = each(raised_jobs)
+  with_tool(() => {
+    expect run_command("{options} -o a.svg").stdout.contains(
+      "add up.\nThe lift is higher than the way needs. With the lowest lift, {reason}.\n\n"
+    )
+    expect read_file("a.svg") is some(picture) and picture.count("higher than the way needs") == 2
+  })
+}
+
+test "a lift that only just fits the cable is still said to clear the way" with scenarios {
+  with_tool(() => {
+    // Raising the lift until it's clear comes to 4.541 m, but all that the hoist has is enough.
+    job = "--cable 6 --pane 4x1.5 --to 10 --obstacle 3,6,4,van -o a.svg"
+    expect run_command(job).stdout.contains("4.541 m above the floor")
+    expect run_command("{job} --shortest-cable 1.46").stdout.contains("add up.\n\n")
+    expect read_file("a.svg") is some(picture)
+      and picture.count("First a lift of 4.54 m, to clear all that") == 2
+  })
+}
+
 test "a wrong option exits with 2, and is named" with scenarios {
   with_tool(() => {
     for wrong in [

@@ -1,4 +1,6 @@
 import math { pi }
+import ./picture/page
+import ./report
 import ./samples { frequency, long_haul, trace_edge, van, wall, yard }
 import ./site { Pane }
 
@@ -450,13 +452,8 @@ test "no cable within the error sways or reaches much further than those that ar
   }
 }
 
-test "a job isn't refused for a wall that it keeps clear of with some twentieth of the whole lift" (
-  sketch: Sketch,
-  step: Step,
-) {
-  set_time_limit(120s)
-  var job = Sketch { ..sketch, platforms: (none, none), block: none }.job()
-  lift = Meters.units((job.site.cable - job.shortest_cable).units * (6 + step) / 20)
+// A tall wall beyond the destination, as near as it can be if the pane is lifted by `lift`.
+fn Sketch.wall_for(self, job: Job, lift: Meters) -> Obstacle {
   (timed, ordinary) = (move_at(job, lift, job.split), move_at(job, lift, :whole))
   var reach: Meters = 0
   for trial in try_cables(timed, ordinary, job.cable_error) {
@@ -464,8 +461,42 @@ test "a job isn't refused for a wall that it keeps clear of with some twentieth 
     reach = max(reach, max(-swept.left, swept.right))
   }
 
-  job.site.obstacles.push(sketch.obstacle(reach + job.clearance, 30, 20))
+  @obstacle(reach + job.clearance, 30, 20)
+}
+
+fn twentieths(job: Job, count: Int) -> Meters {
+  Meters.units((job.site.cable - job.shortest_cable).units * count / 20)
+}
+
+test "a job isn't refused for a wall that it keeps clear of with some twentieth of the whole lift" (
+  sketch: Sketch,
+  step: Step,
+) {
+  set_time_limit(120s)
+  var job = Sketch { ..sketch, platforms: (none, none), block: none }.job()
+  lift = twentieths(job, 6 + step)
+  job.site.obstacles.push(sketch.wall_for(job, lift))
   made = plan(job)
   expect made.timed.lift() <= lift
   for extra in extra_cables(job, made) { expect_timed_gap(job, made.timed, extra) }
+}
+
+test "the plan and the picture both speak of a higher lift just when a wall has raised it" (
+  sketch: Sketch,
+  step: Step,
+) {
+  set_time_limit(120s)
+  var job = Sketch { ..sketch, platforms: (none, none), block: none }.job()
+  needed = plan(job).timed.lift()
+  beyond = sketch.wall_for(job, twentieths(job, 12 + step))
+  job.site.obstacles.push(beyond)
+
+  made = plan(job)
+  is_raised = made.timed.lift() > needed
+  (printed, picture) = (report.describe(made), page.draw(made))
+  expect printed.contains("higher than the way needs") == is_raised
+  expect printed.contains("would come within {meters(job.clearance)} of {beyond.title()}.\n")
+    == is_raised
+  expect picture.count("higher than the way needs") == if is_raised { 2 } else { 0 }
+  expect picture.contains("to clear all that") != is_raised
 }

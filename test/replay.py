@@ -9,6 +9,7 @@ from xml.etree import ElementTree
 from crane import FLOOR, GRAVITY, STEP, Job, Obstacle
 from crane import expect_near, first_within, outlines, read_commands, replay
 from picture import Move, check_picture
+from viewer import of_class, shapes, words
 
 TRIAL = re.compile(r"^(\S+ \S+) +(\S+) m +(\S+) cm +(\S+) cm", re.M)
 
@@ -34,8 +35,8 @@ def check_timing(job, lines, spacing, swing):
 
 
 def check_opening(job, text, timed):
-    route, hanging, *timing, overlap = text.splitlines()
-    assert overlap == "Any pulses that overlap add up."
+    pulses, _ = text.split("\nAny pulses that overlap add up.")
+    route, hanging, *timing = pulses.splitlines()
     (start, to, height), (cable, period) = figures(route), figures(hanging)
     gap, tick = figures(timing[0])[-2:]
     assert (start, to, tick) == (0, job.to, job.tick)
@@ -130,6 +131,17 @@ def read_percents(job, trials):
     return percents
 
 
+def check_reason_for_lift(job, opening, page, lift):
+    """It's said to be higher than the way needs just if it's lower once the wall is gone."""
+    in_the_open = replace(job, obstacles=[each for each in job.obstacles if each.name != "wall"])
+    is_raised = lift > read_commands(job, in_the_open.run().split("\n\n")[1])[0].amount
+    remark = opening.partition("add up.")[2]
+    assert "of the wall at" in remark if is_raised else remark == "", opening
+    shown = words(of_class("large", shapes(page, 0)))
+    captions = [text for text in shown if text.startswith("First a lift")]
+    assert ["higher than the way needs" in text for text in captions] == [is_raised] * 2
+
+
 def check(job):
     """Returns the printed plan."""
     printed = job.run()
@@ -165,7 +177,9 @@ def check(job):
         moves.append(Move(commands, states, leftovers, leftovers[percents.index(0)], math.inf))
 
     moves[0].strike = check_last_line(job, last_line, outlines(job, moves[0].states))
-    check_picture(job, ElementTree.parse("a.svg").getroot(), *moves, [trial[0] for trial in trials])
+    page = ElementTree.parse("a.svg").getroot()
+    check_picture(job, page, *moves, [trial[0] for trial in trials])
+    check_reason_for_lift(job, opening, page, timed[0].amount)
     return printed
 
 
