@@ -24,8 +24,9 @@
 5. The timed pushes cancel the swing as nearly as whole ticks allow, and the sway that I'm shown is
    what a pendulum would do.
 6. I'm told that the pulses are half a swing apart only when they are, within 2%.
-7. The picture shows the same moves as the printed plan, and never disagrees with it about the
-   pulses' spacing.
+7. When a lift is raised because the lowest wasn't safe, I'm told what would have gone wrong.
+8. The picture shows the same moves as the printed plan, and never disagrees with it about the
+   pulses' spacing or the reason for the lift.
 
 ## Other rules
 - The pane starts on the tallest thing under its middle. It ends hanging `--clearance` above what's
@@ -58,6 +59,9 @@
 - The lift is raised until the traverse is clear. If that gives no safe plan, each higher twentieth of
   what the hoist can wind in is tried, and the first safe one is taken. If none is, the refusal is
   about the low lift, and a height between the twentieths might still have been safe.
+- If a higher lift is taken in that way, the plan says that it's higher than the way needs, and gives
+  the low lift's refusal without its advice. The first caption under each crane says that it's because
+  of the swing. But if the low lift was only too high for the cable, the lift is said to clear the way.
 - Lengths, places and motor limits have up to three decimals, and go up to 1000. A length is at least
   0.01 m.
 - With `-o -`, the picture goes to standard output and the plan to standard error.

@@ -43,6 +43,7 @@ pub data Plan {
   trials: List<Trial>,  // on the evenly spaced cables, and then the worst shorter and longer ones
   sweep: Sweep,         // what the lift has to keep clear
   ordinary_strike: Strike?,
+  why_higher: Text?,  // what's wrong with the lowest lift, if this is more than the way needs
 }
 
 // The trial whose cable is just as it was measured.
@@ -85,24 +86,34 @@ pub type Refusal =
   | too_slow
 
 pub fn Refusal.explain(self, job: Job) -> Text {
+  if @advice() is some(advice) { "{@reason(job)}. {advice}" } else { @reason(job) }
+}
+
+fn Refusal.reason(self, job: Job) -> Text {
   match self {
     :goes_nowhere => "the destination is the pickup, so there's no move to plan"
     :starts_inside(obstacle) => "the pane would start inside {obstacle.title()}"
     :too_close(obstacle) =>
-      "the pane or its swing would come within {meters(job.clearance)} of {obstacle.title()}. "
-        + "Leave more room, or lower --clearance"
+      "the pane or its swing would come within {meters(job.clearance)} of {obstacle.title()}"
     :lift_too_high(needed, over) =>
       "clearing {over?.title() else "the floor"} takes a lift of at least {meters(needed)}, "
         + "but the cable is {meters(job.site.cable)} long "
         + "and --shortest-cable is {meters(job.shortest_cable)}"
-    :sways_into_landing =>
-      "the leftover sway would knock a corner of the pane as it's lowered. Raise --clearance"
+    :sways_into_landing => "the leftover sway would knock a corner of the pane as it's lowered"
     :tick_too_long(period) =>
       "a swing takes {period.to_fixed(2)} s, and pulses can't be timed against it "
         + "unless --tick is at most a quarter of that"
-    :too_wild =>
-      "the pane would swing up to the rail or slacken its cable. Lower --acceleration or --speed"
+    :too_wild => "the pane would swing up to the rail or slacken its cable"
     :too_slow => "the move would take more than an hour to show"
+  }
+}
+
+fn Refusal.advice(self) -> Text? {
+  match self {
+    :too_close(_) => "Leave more room, or lower --clearance"
+    :sways_into_landing => "Raise --clearance"
+    :too_wild => "Lower --acceleration or --speed"
+    else => none
   }
 }
 
@@ -128,15 +139,35 @@ pub fn plan(job: Job) -> Plan {
     starts_clear(job.site) and every trial in result.trials { is_safe(job, trial) }
   }
 
+  // If the lowest lift is refused, the plan says why, unless that lift was too high for the cable.
+  claim if succeeds { try_lowest called }
+  claim if succeeds {
+    every try_lowest(_, _) failed refusal {
+      if refusal is :lift_too_high(_, _) {
+        result.why_higher is none
+      } else {
+        result.why_higher == refusal.reason(job)
+      }
+    }
+  }
+
+  claim if succeeds and try_lowest returned _ { result.why_higher is none }
+
   if job.site.destination == 0 { fail Refusal.goes_nowhere }
   check_pickup(job.site)
 
   site = job.site
   least = next_height(job, site.pickup_height(), still_sweep(site, site.destination))
-  found = try_lowest(job, least) catch refusal { try_higher(job, least) else fail refusal }
+  var why_higher: Text? = none
+  found = try_lowest(job, least) catch refusal {
+    // If the cable was only too short, the lift that fits it is still there to clear the way.
+    if refusal is not :lift_too_high(_, _) { why_higher = refusal.reason(job) }
+    try_higher(job, least) else fail refusal
+  }
+
   Attempt { timed, ordinary, trials, sweep } = take found
   ordinary_strike = forecast.first_strike(ordinary)
-  Plan { timed, ordinary, trials, sweep, ordinary_strike }
+  Plan { timed, ordinary, trials, sweep, ordinary_strike, why_higher }
 }
 
 // Both moves at one height and what they would do, whether or not that's safe.

@@ -163,6 +163,12 @@ test "motors that can't be planned for are refused" {
   expect plan_with(job => job.motors = racing) fails :too_wild
 }
 
+test "a refusal ends with advice, if there's any to give" {
+  expect Refusal.sways_into_landing.explain(yard).ends_with("as it's lowered. Raise --clearance")
+  expect Refusal.too_wild.explain(yard).ends_with("its cable. Lower --acceleration or --speed")
+  expect Refusal.too_slow.explain(yard) == "the move would take more than an hour to show"
+}
+
 test "a tick may last a quarter of a swing, and a move an hour" {
   // A swing takes 4.05 s at the travel height, and the sway is watched for 13 s.
   expect plan_with(job => job.motors.tick_ms = 1010) succeeds

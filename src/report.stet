@@ -49,6 +49,13 @@ fn timing(plan: Plan) -> Text {
     """
 }
 
+// The sentences under the route. Only a lift that's higher than the way needs is remarked on.
+fn remarks(plan: Plan) -> Text {
+  pulses = "{timing(plan)}\nAny pulses that overlap add up."
+  reason = plan.why_higher else return pulses
+  "{pulses}\nThe lift is higher than the way needs. With the lowest lift, {reason}."
+}
+
 // The first column is aligned to the left, and the others to the right.
 fn columns(rows: [List<Text>]) -> Text {
   alignments =
@@ -108,8 +115,7 @@ pub fn describe(plan: Plan) -> Text {
   """
     Both moves take the trolley from 0 m to {meters(site.destination)}, with the pane {meters(travel_height)} above the floor.
     There it hangs on {meters(site.cable_at(travel_height))} of cable, and a swing takes {seconds(plan.period())}.
-    {timing(plan)}
-    Any pulses that overlap add up.
+    {remarks(plan)}
 
     {commands("Timed move", plan.timed)}
     {commands("Ordinary move", plan.ordinary)}

@@ -17,6 +17,12 @@ table commentary(version: Version, phase: Phase) -> Str {
   :timed    | :braking  => "The brakes are timed in the same way, so their swings cancel too."
 }
 
+fn explain_lift(plan: Plan) -> Text {
+  lift = "First a lift of {meters(plan.timed.lift())}"
+  if plan.why_higher is none { return "{lift}, to clear all that's on the way." }
+  "{lift}, which is higher than the way needs because of the swing."
+}
+
 // Whole ticks can't always put the timed pulses half a swing apart.
 fn explain(plan: Plan, version: Version, phase: Phase) -> Text {
   (:timed, some(share)) = (version, plan.uncanceled_share()) else return commentary(version, phase)
@@ -35,7 +41,7 @@ fn script(plan: Plan, shot: Shot, reel: Reel) -> List<Caption> {
   (last_push, first_brake) = (pulses[pulses.size / 2 - 1], pulses[pulses.size / 2])
   lifted = move.start(:traverse)
   cues: List<(Int, Text)> = [
-    (0, "First a lift of {meters(move.lift())}, to clear all that's on the way."),
+    (0, explain_lift(plan)),
     (lifted, explain(plan, shot.version, :pushing)),
     (lifted + min(last_push.end, first_brake.start), explain(plan, shot.version, :coasting)),
     (lifted + first_brake.start, explain(plan, shot.version, :braking)),
