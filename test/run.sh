@@ -26,3 +26,4 @@ expect_text err 'clearing the tower'
 
 expect_exit 0 "$PROGRAM" --help
 expect_text out usage
+expect_text out 'a share of the cable during the traverse'
