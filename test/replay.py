@@ -3,7 +3,10 @@
 with the job's limits and obstacles, all that's printed and every frame of the picture."""
 import math
 import re
+from concurrent.futures import ProcessPoolExecutor
+from contextlib import chdir
 from dataclasses import replace
+from tempfile import TemporaryDirectory
 from xml.etree import ElementTree
 
 from crane import FLOOR, GRAVITY, STEP, Job, Obstacle
@@ -198,21 +201,44 @@ def beside_the_nearest_wall(job):
     return with_wall(accepted)
 
 
-van, wall = Obstacle(3, 6, 2.5, "<van&>"), Obstacle(11.6, 12, 7, "wall")
-assert "hits the wall" in check(Job(6, 2, 1.5, 10, 1, 0.8, 20, [van, wall]))
-truck, roof = Obstacle(-2, 3, 1.2), Obstacle(-36, -26, 6)
-check(Job(12, 3, 2, -30, 1.5, 0.4, 50, [truck, roof], pulses=2))
-check(Job(8, 1, 2.5, 0.6, 2, 1, 250))  # The brakes begin before the pushes have ended.
-assert "move hits nothing.\n" in check(Job(3, 1, 1, 0.1, 1, 0.001, 7))  # The pushes are tiny.
-assert "hits the floor" in check(Job(3, 4, 1, 4, 1, 1, 20, clearance=0.05, hoist_speed=0.1))
+def check_all(jobs):
+    """Checks the jobs side by side, each in a folder of its own, and returns their plans."""
+    with ProcessPoolExecutor(4) as pool:
+        return dict(zip(jobs, pool.map(check_in_folder, jobs, jobs.values())))
 
-# Two pulses and a cable that's far off leave enough sway for it to decide where a wall may stand.
-check(beside_the_nearest_wall(Job(6, 2, 1.5, 10, 1, 0.8, 20, [van], pulses=2, cable_error=25)))
-dock = Obstacle(-7, -4, 1, "dock")
-check(beside_the_nearest_wall(Job(7, 1, 2, -5, 1.2, 1, 100, [dock], pulses=2, hoist_speed=2)))
 
-# A cable between the evenly spaced ones sways the most, on each side of the measured one.
-assert len(TRIAL.findall(check(Job(6, 2, 1.5, 57, 1, 0.8, 20, pulses=2, cable_error=30)))) == 7
+def check_in_folder(name, job):
+    with TemporaryDirectory(prefix=name) as folder, chdir(folder):
+        return check(job)
 
-# No whole number of these ticks is near half a swing.
-assert "So they leave about" in check(Job(6, 2, 1.5, -8, 1, 0.8, 700, [], pulses=2))
+
+def main():
+    van, wall = Obstacle(3, 6, 2.5, "<van&>"), Obstacle(11.6, 12, 7, "wall")
+    truck, roof, dock = Obstacle(-2, 3, 1.2), Obstacle(-36, -26, 6), Obstacle(-7, -4, 1, "dock")
+    plans = check_all({
+        # A cable between the evenly spaced ones sways the most, on each side of the measured one.
+        "long haul": Job(6, 2, 1.5, 57, 1, 0.8, 20, pulses=2, cable_error=30),
+        "yard": Job(6, 2, 1.5, 10, 1, 0.8, 20, [van, wall]),
+        "roof": Job(12, 3, 2, -30, 1.5, 0.4, 50, [truck, roof], pulses=2),
+        "brakes before the pushes end": Job(8, 1, 2.5, 0.6, 2, 1, 250),
+        "tiny pushes": Job(3, 1, 1, 0.1, 1, 0.001, 7),
+        "low": Job(3, 4, 1, 4, 1, 1, 20, clearance=0.05, hoist_speed=0.1),
+        # Two pulses and a cable that's far off leave enough sway to decide where a wall may stand.
+        "wall beyond a van": beside_the_nearest_wall(
+            Job(6, 2, 1.5, 10, 1, 0.8, 20, [van], pulses=2, cable_error=25)
+        ),
+        "wall beyond a dock": beside_the_nearest_wall(
+            Job(7, 1, 2, -5, 1.2, 1, 100, [dock], pulses=2, hoist_speed=2)
+        ),
+        "long tick": Job(6, 2, 1.5, -8, 1, 0.8, 700, pulses=2),
+    })
+
+    assert len(TRIAL.findall(plans["long haul"])) == 7
+    assert "hits the wall" in plans["yard"]
+    assert "move hits nothing.\n" in plans["tiny pushes"]
+    assert "hits the floor" in plans["low"]
+    assert "So they leave about" in plans["long tick"]
+
+
+if __name__ == "__main__":
+    main()
