@@ -1,17 +1,18 @@
 # Notes
 
 ## Open questions
-- **Is something that only the swing comes near "on the way"?** It's taken to be, if the pane can be
-  lifted over it. `--cable 6 --pane 2x1.5 --to 10 --obstacle -2,-1.2,4,post` lifts over 4 m for a
-  post behind the pickup. That's the lowest clear lift and nothing was refused, so the plan gives no
-  reason, and the caption says "to clear all that's on the way".
+- **Should an attempt's card show its lever as written, or as the drive gave it?** It shows what the
+  drive gave, so that the lever, each pulse's swing and the captions match the printed rows. The
+  time that was held back is only in the printed plan.
 
 ## Rules that must always hold
-1. The trolley never goes faster, or speeds up or brakes harder, than the limits I gave.
-2. Every command falls on a whole control tick.
+1. The trolley never goes faster, or speeds up or brakes harder, than the limits I gave, whatever an
+   attempt's file says.
+2. Every command falls on a whole control tick, in an attempt too.
 3. The pane is lifted before it crosses anything that its predicted swing could touch, even if the
-   cable's length is slightly wrong. If that can't be done, I'm told why, and get no plan.
-4. Both moves start at rest at the pickup, and stop at rest exactly at my destination.
+   cable's length is slightly wrong. If that can't be done, I'm told why, and get no plan. An attempt
+   shares that lift, but may hit anything.
+4. Both planned moves start at rest at the pickup, and stop at rest exactly at my destination.
 5. The timed pushes cancel the swing as nearly as whole ticks allow, and the sway that I'm shown is
    what a pendulum would do.
 6. I'm told that the pulses are half a swing apart only when they are, within 2%.
@@ -19,6 +20,9 @@
    wrong.
 8. The picture shows the same moves as the printed plan, and never disagrees with it about the
    pulses' spacing or the reason for the lift.
+9. An attempt never changes the other two moves or their figures. Without one, nothing that's printed
+   or drawn shows a trace of it.
+10. If the attempt would hit something on any listed cable, I'm told.
 
 ## Other rules
 - The pane starts on the tallest thing under its middle. It ends hanging `--clearance` above what's
@@ -55,6 +59,8 @@
 - The lift is raised until the traverse is clear. If that gives no safe plan, each higher twentieth
   of what the hoist can wind in is tried, and the first safe one is taken. If none is, the refusal
   is about the low lift, and a height between the twentieths might still have been safe.
+- Whatever the swing comes near is "on the way", even a post behind the pickup. A lift over it needs
+  no other reason.
 - If a higher lift is taken in that way, the plan says that it's higher than the way needs, and
   gives the low lift's refusal without its advice. The first caption under each crane says that it's
   because of the swing. But if the low lift was only too high for the cable, the lift is said to
@@ -64,3 +70,30 @@
 - With `-o -`, the picture goes to standard output and the plan to standard error.
 - The animation runs in real time and repeats. A viewer that can't animate shows the widest leftover
   sway.
+
+### An attempt
+- Its file has 1 to 12 pulses, in any order. Blank lines and those that start with `#` are skipped,
+  but count in a line's number. Spaces around words don't matter. A percent is a whole number from 1
+  to 100. A time is from 0 to 3600 s, in plain digits with up to three decimals, and no sign or
+  exponent. `at` and `for` are each rounded to the nearest tick, halves up.
+- Pulses that overlap add up. In each tick, the drive holds the sum back just enough to keep within
+  `--acceleration`, and to end the tick between rest and `--speed`. Every tick in which it gives less
+  than the sum counts as held back, even a brake after the trolley has stopped for good.
+- As soon as the trolley has stopped for good, the pane is lowered as far as the other moves' is,
+  whatever is under it.
+- Its table has a row for each stretch of steady, nonzero acceleration that the trolley really gets.
+  "Swing after" is how far the pane's middle would go on swaying each way, on the measured cable, if
+  no command followed. If that swing would pass the horizontal, it's the distance from the trolley to
+  the pane's middle.
+- It's tried on just the cables that are listed for the other moves. The last line gives its first
+  hit on the measured cable, or else on the first listed cable that has one.
+- The distance that it travels is rounded to the nearest millimeter, halves up, and then compared with
+  the destination.
+- The exit code is 2 for a file that can't be read, too few or too many pulses, a bad line, or a pulse
+  that rounds to no ticks. The last two name the line. The file is read before the job is planned.
+- The exit code is 1 if the job is refused without it, or if the attempt never moves, is still moving
+  after its last pulse, goes over 1000 m, would slacken a listed cable or swing up to the rail on one,
+  or would take over an hour to show. No failure prints a plan or saves anything.
+- Its card is the third. All three share one clock and their scales, which grow to take in the
+  attempt. Its pane is drawn on the measured cable, so it's only cracked by a hit on that one. Its
+  captions give the swing before and after each row, and end with the last line.
