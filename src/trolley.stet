@@ -20,8 +20,13 @@ pub table Split | pulses: Int | first: Int | second: Int | third: Int {
 data Profile { ramp: Int, brake_at: Int } where 1 <= ramp <= brake_at <= 1_000_000_000
 
 // The trolley at the start of a tick. The lever is held until the next one. The speed is in steps a
-// tick, and each quarter of the lever adds 2 to it in that time.
+// tick, and each unit of the lever adds 2 to it in that time.
 pub data State { lever: Int, speed: Int, steps: Int }
+
+// How far the trolley has come when `fraction` of the tick has gone by.
+pub fn State.steps_after(self, fraction: F64) -> F64 {
+  F64(@steps) + (F64(@speed) + F64(@lever) * fraction) * fraction
+}
 
 pub type Traverse {
   pub readonly destination: Position,
@@ -118,8 +123,7 @@ fn Traverse.meters(self, steps: F64) -> F64 { F64(@destination) * (steps / F64(@
 
 // Where the trolley is, in meters, when `fraction` of the tick has gone by.
 pub fn Traverse.position(self, tick: Int, fraction: F64) -> F64 {
-  State { lever, speed, steps } = @state(tick)
-  @meters(F64(steps) + (F64(speed) + F64(lever) * fraction) * fraction)
+  @meters(@state(tick).steps_after(fraction))
 }
 
 // What a setting of the lever does, in m/s² along the rail.

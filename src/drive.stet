@@ -1,0 +1,118 @@
+// The trolley's run when an apprentice works the lever. The drive holds the lever back just enough
+// to keep within the motors' limits, and never reverses.
+//
+// It's all in whole numbers, so that nothing is rounded. Speed is in units of 10⁻⁸ m/s, and the
+// lever is what a tick adds to the speed. A step is half as far as one unit of speed goes in a
+// tick.
+import ./trolley { Pulse, State }
+import ./units { Meters, Motors, Position }
+
+const speeds_in_a_meter_a_second = 100_000_000
+
+// The ticks `start..end`, in which the lever is steady. The speed and the steps are those at
+// `start`.
+data Leg { start: Int, end: Int, lever: Int, speed: Int, steps: Int }
+
+fn Leg.speed_at(self, tick: Int) -> Int { @speed + @lever * (tick - @start) }
+fn Leg.steps_at(self, tick: Int) -> Int { @steps + (@speed + @speed_at(tick)) * (tick - @start) }
+
+pub type Drive {
+  pub readonly motors: Motors,
+  pub readonly held_back: Int,  // in how many ticks the trolley got less than was asked
+  goes_left: Bool,
+  legs: List<Leg>,  // from the end of the lift until the trolley has stopped for good
+}
+
+pub type Unfinished = never_moves | still_moving
+
+fn full_lever(motors: Motors) -> Int { 100 * motors.acceleration.units * motors.tick_ms }
+fn full_speed(motors: Motors) -> Int { 100_000 * motors.speed.units }
+
+// What the pulses add up to in a tick.
+fn asked_lever(pulses: [Pulse], tick: Int, motors: Motors) -> Int {
+  pulses.sum(pulse => pulse.lever_at(tick)) * motors.acceleration.units * motors.tick_ms
+}
+
+fn allowed_lever(asked: Int, speed: Int, motors: Motors) -> Int {
+  asked.clamp(max(-full_lever(motors), -speed), min(full_lever(motors), full_speed(motors) - speed))
+}
+
+// The pulses' levers are in percent of the acceleration limit, toward the destination.
+pub fn Drive.new(pulses: [Pulse], motors: Motors, destination: Position) -> Drive {
+  var legs = List<Leg>(), held_back = 0
+  var leg = Leg { start: 0, end: 0, lever: 0, speed: 0, steps: 0 }
+  for tick in 0..(pulses.map(pulse => pulse.end).max() else 0) {
+    (asked, speed) = (asked_lever(pulses, tick, motors), leg.speed_at(tick))
+    lever = allowed_lever(asked, speed, motors)
+    if lever != asked { held_back += 1 }
+    if lever != leg.lever {
+      legs.push(leg)
+      leg = Leg { start: tick, end: tick, lever, speed, steps: leg.steps_at(tick) }
+    }
+
+    leg.end += 1
+  }
+
+  if leg.speed_at(leg.end) > 0 { fail Unfinished.still_moving }
+
+  // A last leg that doesn't brake is spent at rest.
+  if leg.lever != 0 { legs.push(leg) }
+  if legs.is_empty() { fail Unfinished.never_moves }
+  Drive { motors, held_back, goes_left: destination < 0, legs }
+}
+
+fn Drive.last_leg(self) -> Leg { @legs[@legs.size - 1] }
+fn Drive.total_steps(self) -> Int { @last_leg().steps_at(@ticks()) }
+
+pub fn Drive.ticks(self) -> Int { @last_leg().end }
+pub fn Drive.full_push(self) -> Int { full_lever(@motors) }
+
+// Ticks count from the end of the lift, and may be before it or after the stop.
+pub fn Drive.state(self, tick: Int) -> State {
+  if tick < 0 { return State { lever: 0, speed: 0, steps: 0 } }
+  if tick >= @ticks() { return State { lever: 0, speed: 0, steps: @total_steps() } }
+  leg = @legs[@legs.partition_point(each => each.end <= tick)]
+  State { lever: leg.lever, speed: 2 * leg.speed_at(tick), steps: leg.steps_at(tick) }
+}
+
+// The stretches of steady acceleration that the trolley really gets, in order.
+pub fn Drive.pulses(self) -> List<Pulse> {
+  @legs
+    .filter(leg => leg.lever != 0)
+    .map(leg => Pulse { start: leg.start, end: leg.end, lever: leg.lever })
+}
+
+// How far the trolley goes, exactly, in 1 / (2 × 10¹¹) of a meter.
+fn Drive.travel(self) -> Int { @total_steps() * @motors.tick_ms }
+
+const travel_in_a_millimeter = 2 * speeds_in_a_meter_a_second
+
+pub fn Drive.goes_over(self, limit: Position) -> Bool {
+  @travel() > limit.units * travel_in_a_millimeter
+}
+
+// To the nearest millimeter, with a half rounded up.
+pub fn Drive.distance(self) -> Meters {
+  Meters.units((@travel() + travel_in_a_millimeter / 2) / travel_in_a_millimeter)
+}
+
+fn Drive.along_the_rail(self, ahead: F64) -> F64 {
+  if @goes_left { -ahead } else { ahead }
+}
+
+// Where the trolley is, in meters, when `fraction` of the tick has gone by.
+pub fn Drive.position(self, tick: Int, fraction: F64) -> F64 {
+  steps = @state(tick).steps_after(fraction)
+  @along_the_rail(steps * F64(@motors.tick_ms) / F64(1000 * travel_in_a_millimeter))
+}
+
+// What a setting of the lever does, in m/s² along the rail.
+pub fn Drive.acceleration(self, lever: Int) -> F64 {
+  @along_the_rail(F64(1000 * lever) / F64(speeds_in_a_meter_a_second * @motors.tick_ms))
+}
+
+// The fastest that the trolley goes, in m/s.
+pub fn Drive.top_speed(self) -> F64 {
+  top = @legs.map(leg => leg.speed).max() else panic("the trolley moves")
+  F64(top) / F64(speeds_in_a_meter_a_second)
+}
