@@ -15,7 +15,7 @@ fn sample(split: Split) -> Move {
       obstacles: [wall],
       destination: 10,
     },
-    run: Traverse(10, motors, split, 100),
+    run: :planned(Traverse(10, motors, split, 100)),
     travel_height: 2.911,
     end_height: 0.2,
   }
@@ -44,7 +44,7 @@ test "a swaying pane that's lowered too far hits the floor with a corner" {
 
 test "a swing that's too wild isn't predicted" {
   run = Traverse(100, Motors { ..motors, speed: 30, acceleration: 20 }, :whole, 0)
-  expect predict(Move { ..sample(:whole), run }) fails WildSwing {}
+  expect predict(Move { ..sample(:whole), run: :planned(run) }) fails WildSwing {}
 }
 
 // The highest that the pane's edge goes, and whether its cable always pulls.
@@ -66,7 +66,7 @@ test "a corner that reaches the rail is too wild, even on a taut cable" {
 
 test "a slack cable is too wild, even far below the rail" {
   var move = sample(:whole)
-  move.run = Traverse(2, Motors { ..motors, speed: 30, acceleration: 40 }, :whole, 0)
+  move.run = :planned(Traverse(2, Motors { ..motors, speed: 30, acceleration: 40 }, :whole, 0))
   move.site.pane.width = 0.5
   (highest, is_taut) = extremes(move)
   expect highest < F64(move.site.rail_height()) - 1.0 and not is_taut

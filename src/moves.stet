@@ -1,7 +1,8 @@
 // A whole move: lift, traverse, lower, and then hang there while the crew watches the sway.
 import ./pendulum { Pendulum, Swing }
+import ./runs { Run }
 import ./site { Site }
-import ./trolley { Pulse, Traverse }
+import ./trolley { Pulse }
 import ./units { Meters }
 
 // The leftover sway is watched for this many swings.
@@ -10,22 +11,22 @@ const watched_swings = 2.5
 pub type Stage = lift | traverse | lower | hang
 
 // The heights are those of the pane's lower edge when it hangs straight.
-pub data Move { site: Site, run: Traverse, travel_height: Meters, end_height: Meters }
+pub data Move { site: Site, run: Run, travel_height: Meters, end_height: Meters }
 
 pub fn hanging_at(site: Site, height: Meters) -> Pendulum {
   Pendulum { pane: site.pane, cable: F64(site.cable_at(height)) }
 }
 
-pub fn Move.seconds(self, ticks: Int) -> F64 { @run.motors.seconds(ticks) }
+pub fn Move.seconds(self, ticks: Int) -> F64 { @run.motors().seconds(ticks) }
 pub fn Move.lift(self) -> Meters { @travel_height - @site.pickup_height() }
 pub fn Move.lowering(self) -> Meters { @travel_height - @end_height }
 
 fn Move.hoist_ticks(self, distance: Meters) -> Int {
   require distance >= 0
   claim result >= 0
-  claim distance.units * 1000 <= @run.motors.hoist_speed.units * @run.motors.tick_ms * result
+  claim distance.units * 1000 <= @run.motors().hoist_speed.units * @run.motors().tick_ms * result
 
-  (distance.units * 1000).ceil_div(@run.motors.hoist_speed.units * @run.motors.tick_ms)
+  (distance.units * 1000).ceil_div(@run.motors().hoist_speed.units * @run.motors().tick_ms)
 }
 
 // The tick at which a stage begins.
@@ -91,7 +92,7 @@ pub proof fn lifts_before_it_travels(move: Move, tick: Size, fraction: F64) {
 // The hoist has the time to cover the lift and the lowering within its speed limit.
 pub proof fn keeps_the_hoist_limit(move: Move) {
   claim if move.start(:hang) returns lowered {
-    micrometers_a_tick = move.run.motors.hoist_speed.units * move.run.motors.tick_ms
+    micrometers_a_tick = move.run.motors().hoist_speed.units * move.run.motors().tick_ms
     move.lift().units * 1000 <= micrometers_a_tick * move.start(:traverse)
       and move.start(:lower) == move.start(:traverse) + move.run.ticks()
       and move.lowering().units * 1000 <= micrometers_a_tick * (lowered - move.start(:lower))

@@ -1,18 +1,16 @@
 import math { pi }
+import ./drive { Drive }
 import ./site { Pane }
-import ./trolley { Split }
+import ./trolley { Split, Traverse }
 import ./units { Motors }
+
+const motors = Motors { speed: 1, acceleration: 0.5, hoist_speed: 0.5, tick_ms: 20 }
 
 // A swing at the travel height takes 4.00 seconds.
 fn sample(split: Split) -> Move {
   Move {
     site: Site { pane: Pane { width: 2, height: 1.5 }, cable: 6, obstacles: [], destination: 10 },
-    run: Traverse(
-      10,
-      Motors { speed: 1, acceleration: 0.5, hoist_speed: 0.5, tick_ms: 20 },
-      split,
-      100,
-    ),
+    run: :planned(Traverse(10, motors, split, 100)),
     travel_height: 2.911,
     end_height: 0.2,
   }
@@ -71,4 +69,16 @@ test "a wrong cable changes the swing and not the heights" {
   wrong = poses(sample(:in_three), WhatIf { extra_cable: 0.5 })
   expect right.map(pose => pose.height) == wrong.map(pose => pose.height)
   expect wrong[0].pendulum.cable == 6.5 and wrong[1000].angle != right[1000].angle
+}
+
+test "a lever that's worked by hand as the ordinary move's is makes the same move" {
+  pulses = [Pulse { start: 0, end: 100, lever: 100 }, Pulse { start: 500, end: 600, lever: -100 }]
+  planned = poses(sample(:whole))
+  driven = poses(Move { ..sample(:whole), run: :driven(Drive(pulses, motors, 10)) })
+  expect driven.size == planned.size
+  for index, pose in driven {
+    expect (pose.stage, pose.height) == (planned[index].stage, planned[index].height)
+    expect pose.trolley.is_near(planned[index].trolley, 1e-9)
+    expect pose.angle.is_near(planned[index].angle, 1e-9)
+  }
 }

@@ -64,15 +64,20 @@ pub fn Plan.shown_trials(self) -> List<Trial> {
 // The seconds that a swing takes during the traverse.
 pub fn Plan.period(self) -> F64 { moves.hanging_at(@timed.site, @timed.travel_height).period() }
 
+pub fn Plan.timed_run(self) -> Traverse {
+  :planned(run) = @timed.run else panic("the timed move is a planned one")
+  run
+}
+
 // The seconds from the start of one timed pulse to the start of the next.
-pub fn Plan.spacing(self) -> F64 { @timed.seconds(@timed.run.gap) }
+pub fn Plan.spacing(self) -> F64 { @timed.seconds(@timed_run().gap) }
 
 // The share of one full push's swing that the timed pushes leave, or none if they're half a swing
 // apart.
 pub fn Plan.uncanceled_share(self) -> F64? {
   half_swing = @period() / 2.0
   if (@spacing() - half_swing).abs() <= spacing_tolerance * half_swing { return none }
-  (pi * @spacing() / @period()).cos().abs().powi(@timed.run.split.pulses - 1)
+  (pi * @spacing() / @period()).cos().abs().powi(@timed_run().split.pulses - 1)
 }
 
 pub type Refusal =
@@ -120,9 +125,8 @@ fn Refusal.advice(self) -> Text? {
 // Finds a low travel height that's safe.
 pub fn plan(job: Job) -> Plan {
   // Both moves do this job, with one lift that the hoist can make.
-  claim if succeeds { is_for(job, result.timed) and is_for(job, result.ordinary) }
   claim if succeeds {
-    result.timed.run.split == job.split and result.ordinary.run.split == :whole
+    is_for(job, result.timed, job.split) and is_for(job, result.ordinary, :whole)
   }
 
   claim if succeeds { result.ordinary.travel_height == result.timed.travel_height }
@@ -165,17 +169,17 @@ pub fn plan(job: Job) -> Plan {
     try_higher(job, least) else fail refusal
   }
 
-  Attempt { timed, ordinary, trials, sweep } = take found
+  Candidate { timed, ordinary, trials, sweep } = take found
   ordinary_strike = forecast.first_strike(ordinary)
   Plan { timed, ordinary, trials, sweep, ordinary_strike, why_higher }
 }
 
 // Both moves at one height and what they would do, whether or not that's safe.
-data Attempt { timed: Move, ordinary: Move, trials: List<Trial>, sweep: Sweep }
+data Candidate { timed: Move, ordinary: Move, trials: List<Trial>, sweep: Sweep }
 
 // The height sets the swing's period, which sets the pulses, which set the swing. So this raises it
 // from `least` a step at a time, until nothing is in the way.
-fn try_lowest(job: Job, least: Meters) -> Attempt {
+fn try_lowest(job: Job, least: Meters) -> Candidate {
   claim if succeeds and is_in_range(job, least) { is_acceptable(job, result) }
 
   var made = try_height(job, least)
@@ -190,7 +194,7 @@ fn try_lowest(job: Job, least: Meters) -> Attempt {
 }
 
 // A shorter cable often leaves less sway, so a higher lift may fit where the lowest doesn't.
-fn try_higher(job: Job, least: Meters) -> Attempt? {
+fn try_higher(job: Job, least: Meters) -> Candidate? {
   claim if result is some(made) and is_in_range(job, least) { is_acceptable(job, made) }
 
   whole_lift = job.site.cable - job.shortest_cable
@@ -208,7 +212,7 @@ fn try_higher(job: Job, least: Meters) -> Attempt? {
   none
 }
 
-fn try_height(job: Job, height: Meters) -> Attempt {
+fn try_height(job: Job, height: Meters) -> Candidate {
   claim if succeeds {
     is_prediction(job, result) and result.timed.travel_height == height
   }
@@ -216,7 +220,7 @@ fn try_height(job: Job, height: Meters) -> Attempt {
   timed = move_at(job, height, job.split)
   ordinary = move_at(job, height, :whole)
   trials = try_cables(timed, ordinary, job.cable_error)
-  Attempt { timed, ordinary, trials, sweep: swept_by(trials) }
+  Candidate { timed, ordinary, trials, sweep: swept_by(trials) }
 }
 
 // The report says that the timed move hits nothing. So on any of the cables, no point that it's
@@ -231,10 +235,12 @@ pub proof fn the_timed_move_hits_nothing(job: Job, x: Meters, y: Meters) {
   }
 }
 
-spec fn is_for(job: Job, move: Move) -> Bool {
+spec fn is_for(job: Job, move: Move, split: Split) -> Bool {
   move.site == job.site
-    and move.run.destination == job.site.destination
-    and move.run.motors == job.motors
+    and move.run is :planned(run)
+    and run.destination == job.site.destination
+    and run.motors == job.motors
+    and run.split == split
     and move.end_height == job.site.landing_height() + job.clearance
 }
 
@@ -252,12 +258,10 @@ spec fn is_first_try(site: Site, height: Meters, sweep: Sweep) -> Bool {
 }
 
 // The moves are the job's, at one height, and the rest is what they would do.
-spec fn is_prediction(job: Job, made: Attempt) -> Bool {
-  Attempt { timed, ordinary, trials, sweep } = made
-  is_for(job, timed)
-    and timed.run.split == job.split
-    and is_for(job, ordinary)
-    and ordinary.run.split == :whole
+spec fn is_prediction(job: Job, made: Candidate) -> Bool {
+  Candidate { timed, ordinary, trials, sweep } = made
+  is_for(job, timed, job.split)
+    and is_for(job, ordinary, :whole)
     and ordinary.travel_height == timed.travel_height
     and tries_each_cable(trials, timed, ordinary, job.cable_error)
     and every trial in trials {
@@ -265,7 +269,7 @@ spec fn is_prediction(job: Job, made: Attempt) -> Bool {
     }
 }
 
-spec fn is_acceptable(job: Job, made: Attempt) -> Bool {
+spec fn is_acceptable(job: Job, made: Candidate) -> Bool {
   is_prediction(job, made)
     and is_in_range(job, made.timed.travel_height)
     and every trial in made.trials { is_safe(job, trial) }
@@ -377,9 +381,8 @@ fn check_landings(job: Job, trials: [Trial]) {
 }
 
 fn move_at(job: Job, travel_height: Meters, split: Split) -> Move {
-  claim if succeeds { is_for(job, result) }
   claim if succeeds {
-    result.travel_height == travel_height and result.run.split == split
+    is_for(job, result, split) and result.travel_height == travel_height
   }
 
   period = moves.hanging_at(job.site, travel_height).period()
@@ -389,7 +392,7 @@ fn move_at(job: Job, travel_height: Meters, split: Split) -> Move {
   gap = half_swing.round().to_int() else panic("a swing takes a finite time")
   move = Move {
     site: job.site,
-    run: Traverse(job.site.destination, job.motors, split, u32(gap)),
+    run: :planned(Traverse(job.site.destination, job.motors, split, u32(gap))),
     travel_height,
     end_height: job.site.landing_height() + job.clearance,
   }

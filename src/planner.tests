@@ -238,7 +238,7 @@ fn expect_textbook_sway(job: Job, made: Plan, trial: Trial) {
   (pane, tick) = (job.site.pane, F64(job.motors.tick_ms) / 1000.0)
   measured_arm = F64(job.site.cable - made.timed.lift()) + F64(pane.height) / 2.0
   gap = (pi / frequency(pane, measured_arm) / tick).round()
-  expect F64(made.timed.run.gap) == gap
+  expect F64(made.timed_run().gap) == gap
 
   arm = trial.cable + F64(pane.height) / 2.0
   half_turn = frequency(pane, arm) * tick / 2.0

@@ -40,7 +40,7 @@ pub fn describe_uncanceled(share: F64) -> Text {
 }
 
 fn timing(plan: Plan) -> Text {
-  ticks = "{plan.timed.run.gap} ticks of {plan.timed.run.motors.tick_ms} ms"
+  ticks = "{plan.timed_run().gap} ticks of {plan.timed_run().motors.tick_ms} ms"
   share =
     plan.uncanceled_share() else return "So the pulses start half a swing apart, which is {ticks}."
   """

@@ -66,7 +66,7 @@ pub fn lever(move: Move, reel: Reel) -> Section {
 
   turns = changes.map(change => Change { ..change, amount: -degrees_per_quarter * change.amount })
   full = move.run.acceleration(4).abs().to_fixed(3)
-  remark = "a full push is {full} m/s², and the limit is {move.run.motors.acceleration}"
+  remark = "a full push is {full} m/s², and the limit is {move.run.motors().acceleration}"
   chart.finish("Control lever", remark, [
     chart.rule("axis", neutral),
     svg.text("small quiet end", chart.area.right() - 5.0, chart.area.y + 14.0, "push"),
