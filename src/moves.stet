@@ -8,6 +8,9 @@ import ./units { Meters }
 // The leftover sway is watched for this many swings.
 const watched_swings = 2.5
 
+// Every tick is simulated many times over and then animated, so a move can't be endless.
+const longest_move_seconds = 3600.0
+
 pub type Stage = lift | traverse | lower | hang
 
 // The heights are those of the pane's lower edge when it hangs straight.
@@ -45,6 +48,8 @@ pub fn Move.watched_until(self) -> Int {
   ticks = watched_swings * hanging_at(@site, @end_height).period() / @seconds(1)
   @start(:hang) + (ticks.ceil().to_int() else panic("a swing takes a finite time"))
 }
+
+pub fn Move.is_too_slow_to_show(self) -> Bool { @seconds(@watched_until()) > longest_move_seconds }
 
 // The hoist's part of a move, with its ticks worked out once.
 data Hoist { from: F64, top: F64, to: F64, lifted: Int, arrived: Int, lowered: Int }
@@ -107,11 +112,17 @@ pub data Pose {
   height: F64,  // of the pane's lower edge, if it hung straight
   pendulum: Pendulum,
   angle: F64 = 0.0,
+  momentum: F64 = 0.0,
   is_taut: Bool = true,
 }
 
 // How far the middle of the pane is to the right of the trolley.
 pub fn Pose.sway(self) -> F64 { @pendulum.arm() * @angle.sin() }
+
+// How far it would go on swaying each way, if both motors kept their speed from now on.
+pub fn Pose.free_sway(self) -> F64 {
+  @pendulum.free_sway(Swing { angle: @angle, momentum: @momentum })
+}
 
 // Ways in which a simulation differs from the move as it was planned.
 pub data WhatIf {
@@ -159,6 +170,7 @@ pub fn Move.play(self, ticks: Int, what_if: WhatIf, visit: fn(Pose)) {
         height,
         pendulum,
         angle: swing.angle,
+        momentum: swing.momentum,
         is_taut: pendulum.is_taut(swing, push),
       })
     }

@@ -30,6 +30,13 @@ pub fn Pendulum.is_taut(self, swing: Swing, push: F64) -> Bool {
   gravity * swing.angle.cos() - push * swing.angle.sin() + outward > 0.0
 }
 
+// How far the pane's middle goes to each side if the swing is left alone. It rises by a share of
+// the arm that its energy gives, and is furthest out at the top, or as it passes the horizontal.
+pub fn Pendulum.free_sway(self, swing: Swing) -> F64 {
+  rise = 1.0 - swing.angle.cos() + swing.momentum.powi(2) / (2.0 * @inertia() * gravity * @arm())
+  if rise >= 1.0 { @arm() } else { @arm() * (rise * (2.0 - rise)).sqrt() }
+}
+
 // How fast each part of the swing changes.
 fn Pendulum.rates(self, swing: Swing, push: F64) -> Swing {
   Swing {

@@ -52,3 +52,15 @@ test "the cable goes slack if the trolley rushes toward the pane" {
   expect one_meter.is_taut(Swing { angle: 0.5 }, 1.0)
   expect not one_meter.is_taut(Swing { angle: 0.5 }, 30.0)
 }
+
+test "the sway that a swing's energy gives is as far as it goes, even past the horizontal" {
+  pendulum = Pendulum { pane: Pane { width: 2, height: 1.5 }, cable: 3.0 }
+  start = Swing { angle: each(0.0, -0.4), momentum: each(0.0, 3.0, -25.0, 40.0) }
+  var swing = start, widest = 0.0
+  for _ in 0..8000 {
+    swing = pendulum.advance(swing, 0.0, 3.0, 0.001)
+    widest = max(widest, 3.75 * swing.angle.sin().abs())
+  }
+
+  expect pendulum.free_sway(start).is_near(widest, 1e-5)
+}

@@ -8,9 +8,6 @@ import ./trolley { Split, Traverse }
 import ./units { Length, Meters, Motors, meters }
 import ./worst_cable
 
-// Every tick is simulated many times over and then animated, so a move can't be endless.
-const longest_move_seconds = 3600.0
-
 // The cables that are always tried and shown, as shares of the job's cable error.
 const trial_shares = [-1.0, -0.5, 0.0, 0.5, 1.0]
 
@@ -397,7 +394,7 @@ fn move_at(job: Job, travel_height: Meters, split: Split) -> Move {
     end_height: job.site.landing_height() + job.clearance,
   }
 
-  if move.seconds(move.watched_until()) > longest_move_seconds { fail Refusal.too_slow }
+  if move.is_too_slow_to_show() { fail Refusal.too_slow }
   move
 }
 

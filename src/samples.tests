@@ -1,6 +1,8 @@
+import ./attempts { Attempt }
 import ./moves { Move, Stage, WhatIf }
 import ./planner { Job }
 import ./site { Obstacle, Pane, Site }
+import ./timings
 import ./units { Motors }
 
 pub const van = Obstacle { left: 3, right: 6, height: 2.5, name: "van" }
@@ -28,6 +30,25 @@ pub const long_haul = Job {
   site: Site { ..yard.site, obstacles: [], destination: 115 },
   split: :in_two,
   cable_error: 30,
+}
+
+// Two attempts at the yard. A swing there takes 4.05 s.
+pub const on_time = """
+  push 100% at 0 for 0.62
+  push 100% at 2.02 for 0.62
+  brake 100% at 10 for 0.62
+  brake 100% at 12.02 for 0.62
+  """
+
+pub const late = """
+  push 100% at 0 for 0.62
+  push 100% at 2.54 for 0.62
+  brake 100% at 10.14 for 0.62
+  brake 100% at 12.68 for 0.62
+  """
+
+pub fn attempt_at(job: Job, file: Str) -> Attempt {
+  attempts.try_out(planner.plan(job), timings.read(file, job.motors.tick_ms))
 }
 
 // The textbook's small swing of a rigid pane, in radians a second.

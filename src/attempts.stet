@@ -1,0 +1,87 @@
+// What comes of an apprentice's pulses, beside a plan. The attempt may hit anything.
+import ./drive { Drive, Unfinished }
+import ./forecast { Strike }
+import ./moves { Move, WhatIf }
+import ./planner { Plan, Trial }
+import ./trolley { Pulse }
+import ./units { Meters, Position, meters }
+
+const longest_travel: Position = 1000
+
+// What the attempt does on a cable that's `percent` longer than the plan supposes.
+pub data Outcome { percent: F64, leftover: F64, strike: Strike? }
+
+pub data Attempt {
+  move: Move,
+  held_back: Int,           // in ticks
+  overshoot: Meters,        // how far past the destination it stops, or less than 0 if it's short
+  swings: List<F64>,        // what each of the run's pulses would leave, if no command followed it
+  outcomes: List<Outcome>,  // on each cable that the plan shows, in that order
+}
+
+pub fn Attempt.as_measured(self) -> Outcome {
+  @outcomes.first_where(outcome => outcome.percent == 0.0) else panic("one cable has no error")
+}
+
+// The cable whose hit is reported, or none if nothing is hit on any.
+pub fn Attempt.telling_outcome(self) -> Outcome? {
+  hits = @outcomes.filter(outcome => outcome.strike is not none)
+  hits.first_where(outcome => outcome.percent == 0.0) else hits.first()
+}
+
+pub type Refusal = unfinished(Unfinished) | too_far | too_wild | too_slow
+
+pub fn Refusal.explain(self) -> Text {
+  match self {
+    :unfinished(:never_moves) => "the attempt never moves the trolley"
+    :unfinished(:still_moving) => "the attempt's trolley is still moving after its last pulse"
+    :too_far => "the attempt goes over {meters(longest_travel)}"
+    :too_wild => "the attempt would swing the pane up to the rail or slacken its cable"
+    :too_slow => "the attempt would take more than an hour to show"
+  }
+}
+
+// The pulses' ticks count from the end of the lift, and their levers are in percent.
+pub fn try_out(plan: Plan, pulses: [Pulse]) -> Attempt {
+  destination = plan.timed.site.destination
+  drive = Drive(pulses, plan.timed.run.motors(), destination) catch unfinished {
+    fail Refusal.unfinished(unfinished)
+  }
+
+  if drive.goes_over(longest_travel) { fail Refusal.too_far }
+  move = Move { ..plan.timed, run: :driven(drive) }
+  if move.is_too_slow_to_show() { fail Refusal.too_slow }
+
+  outcomes = plan.shown_trials().map(trial => try_cable(move, trial)) catch forecast.WildSwing(_) {
+    fail Refusal.too_wild
+  }
+
+  Attempt {
+    move,
+    held_back: drive.held_back,
+    overshoot: drive.distance() - destination.abs(),
+    swings: swings_after_pulses(move),
+    outcomes,
+  }
+}
+
+fn try_cable(move: Move, trial: Trial) -> Outcome {
+  extra = F64(move.site.cable_at(move.travel_height)) * trial.percent / 100.0
+  Outcome {
+    percent: trial.percent,
+    leftover: forecast.predict(move, extra).leftover,
+    strike: forecast.first_strike(move, extra),
+  }
+}
+
+fn swings_after_pulses(move: Move) -> List<F64> {
+  (lifted, steps_per_tick) = (move.start(:traverse), move.steps_per_tick())
+  ends = move.run.pulses().map(pulse => (lifted + pulse.end) * steps_per_tick)
+  var swings = List<F64>(), step = 0
+  move.play(move.start(:lower), WhatIf {}, pose => {
+    if ends.get(swings.size) == step { swings.push(pose.free_sway()) }
+    step += 1
+  })
+
+  swings
+}

@@ -1,0 +1,81 @@
+import ./planner { Job }
+import ./samples { attempt_at, late, long_haul, on_time, van, wall, yard }
+import ./site { Obstacle }
+
+fn in_centimeters(lengths: [F64]) -> List<F64> { lengths.map(each => (each * 100.0).round_to(1)) }
+
+test "a second pulse on time takes out the first one's swing, and a late one doesn't" {
+  expect in_centimeters(attempt_at(yard, on_time).swings) == [29.7, 0.2, 29.7, 0.4]
+  expect in_centimeters(attempt_at(yard, late).swings) == [29.7, 23.1, 43.7, 46.1]
+}
+
+test "it stops wherever its pulses take it, in either direction" {
+  var job = yard
+  job.site.obstacles = []
+  job.site.destination = each(10, -10)
+  expect attempt_at(job, on_time).overshoot == -0.08 and attempt_at(job, late).overshoot == 0.059
+}
+
+test "the swing after the last brake is what's left if the pane isn't lowered" {
+  attempt = attempt_at(yard, each(late, "push 100% at 0 for 2\nbrake 100% at 10 for 2"))
+  unlowered = Move { ..attempt.move, end_height: attempt.move.travel_height }
+  expect attempt.swings[3].is_near(forecast.predict(unlowered).leftover, 1e-4)
+}
+
+test "the hit that's told is the measured cable's, or else the first listed one's" {
+  expect attempt_at(yard, on_time).telling_outcome() is none
+  expect attempt_at(yard, late).telling_outcome()?.percent == -10.0
+
+  onto_the_van = attempt_at(yard, "push 25% at 0 for 4\nbrake 25% at 8.2 for 4")
+  expect onto_the_van.outcomes.all(outcome => outcome.strike?.obstacle == van)
+  expect onto_the_van.telling_outcome() == onto_the_van.as_measured()
+}
+
+test "a hit on just the last cable is told" {
+  var job = yard
+  job.site.destination = 9.6
+  job.site.obstacles[1].left = 11.005
+  attempt = attempt_at(job, on_time)
+  expect attempt.outcomes.count(outcome => outcome.strike is not none) == 1
+  expect attempt.telling_outcome()?.percent == 10.0
+}
+
+test "it's tried on the cables that the plan shows" {
+  percents = attempt_at(long_haul, on_time).outcomes.map(outcome => outcome.percent)
+  expect percents.size > 5
+  expect percents == planner.plan(long_haul).shown_trials().map(trial => trial.percent)
+}
+
+test "an attempt has to move, and to stop" {
+  expect attempt_at(yard, "brake 100% at 0 for 1") fails :unfinished(:never_moves)
+  expect attempt_at(yard, "push 100% at 0 for 1") fails :unfinished(:still_moving)
+}
+
+test "an attempt may go 1000 m, and no further" {
+  var job = yard
+  job.motors.tick_ms = 250
+  expect attempt_at(job, "push 100% at 0 for 2\nbrake 100% at 1000 for 2").overshoot == 990
+  expect attempt_at(job, "push 100% at 0 for 2\nbrake 100% at 1000.25 for 2") fails :too_far
+}
+
+test "an attempt may take an hour to show, with the lift and the sway that's watched" {
+  set_time_limit(120s)
+  var job = yard
+  job.motors.tick_ms = 250
+  expect attempt_at(job, "push 10% at 3577 for 1\nbrake 10% at 3578 for 1") succeeds
+  expect attempt_at(job, "push 10% at 3578 for 1\nbrake 10% at 3579 for 1") fails Refusal.too_slow
+}
+
+test "a swing that's only too wild on a wrong cable is refused too" {
+  var job = Job { ..yard, cable_error: 1 }
+  job.site = site.Site { ..yard.site, cable: 1.4, obstacles: [] }
+  job.site.pane = site.Pane { width: 6, height: 0.5 }
+  job.motors.speed = 0.7
+  job.site.destination = 0.5
+  pumping =
+    "push 100% at 0 for 1\nbrake 100% at 1.6 for 1\npush 100% at 3.2 for 1\nbrake 100% at 4.8 for 1"
+  expect attempt_at(job, pumping) succeeds
+  job.cable_error = 30
+  expect planner.plan(job) succeeds
+  expect attempt_at(job, pumping) fails Refusal.too_wild
+}
