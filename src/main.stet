@@ -2,10 +2,13 @@
 import cli
 import io
 import system
+import ./attempts
 import ./picture/page
 import ./planner { Job, Percent }
 import ./report
 import ./site { Obstacle, Pane, Site }
+import ./timings
+import ./trolley { Pulse }
 import ./units { Length, Limit, Motors, Position, TickMs }
 
 type PulseCount = Int where 2 <= it <= 3
@@ -18,6 +21,7 @@ data Options {
   to: Position,                  // where the trolley stops
   obstacles: List<Obstacle>,     // something on the floor, such as 3,6,2.5,van
   out: cli.FileOrDash,           // where to save the animated SVG, or - to print it
+  attempt: cli.FileOrDash?,      // your own pulses, in lines like: push 100% at 0 for 0.62
   speed: Limit = 1,              // the trolley's speed limit
   acceleration: Limit = 0.8,     // the trolley's limit for pushing and braking
   hoist_speed: Limit = 0.75,     // the hoist's speed limit
@@ -34,6 +38,7 @@ Options is cli.Cli {
   to as "--to METERS"
   obstacles as "--obstacle LEFT,RIGHT,HEIGHT[,NAME]"
   out as "-o --out FILE"
+  attempt as "--attempt FILE"
   speed as "--speed M/S"
   acceleration as "--acceleration M/S2"
   hoist_speed as "--hoist-speed M/S"
@@ -73,6 +78,11 @@ fn report_error(exit_code: u8, message: Str) -> u8 {
   io.report(exit_code, "glassmove: {system.unquoted_line(message)}")
 }
 
+fn read_attempt(options: Options) -> List<Pulse>? {
+  file = try options.attempt
+  timings.read(io.reader_or_stdin(file.path()).read_all(), options.tick)
+}
+
 fn main() -> u8 {
   // The picture and the text both show the one plan, just as the planner returned it. A job that's
   // refused gets neither.
@@ -81,26 +91,37 @@ fn main() -> u8 {
     any planner.plan(_) returned made { identical(drawn, made) }
   }
 
-  claim before report.describe(told) {
+  claim before report.describe(told, _) {
     any planner.plan(_) returned made { identical(told, made) }
   }
 
   claim before io.save_or_print(_, _) { page.draw returned _ }
-  claim never uses files except [io.save_or_print]
+  claim never uses files except [io.save_or_print, io.reader_or_stdin, io.Reader.read_all]
   claim before planner.plan(planned) {
     any cli.read<Options>(_, _, _, _, _) returned given { asks_for(given, planned) }
   }
 
   options = cli.read<Options>("glassmove") catch e { return cli.report(e) }
+  pulses = read_attempt(options) catch e {
+    return match e {
+      timings.Mistake(mistake) => report_error(2, mistake.explain())
+      io.Error(reason) => report_error(2, "{reason}")
+    }
+  }
+
   job = options.job()
   plan = planner.plan(job) catch refusal { return report_error(1, refusal.explain(job)) }
+  attempt = pulses.map(written => attempts.try_out(plan, written)) catch refusal {
+    return report_error(1, refusal.explain())
+  }
+
   picture = page.draw(plan)
   io.save_or_print(options.out.path(), add => add(picture)) catch e {
     return report_error(3, "{e}")
   }
 
   // A printed picture has standard output to itself.
-  text = report.describe(plan)
+  text = report.describe(plan, attempt)
   if options.out.file() is none { io.print_error(text) } else { Console.print(text) }
   0
 }

@@ -1,5 +1,6 @@
 // These tests run the real main on a simulated machine.
 import server/scenarios { CommandResult, check_all_or_nothing, read_file, run_command, write_file }
+import ./samples { late }
 
 fn with_tool(scene: fn()) { scenarios.run(main, autostart: false, scene) }
 
@@ -11,6 +12,9 @@ const yard_report: Str = embed "../test/yard.txt"
 
 // Each file has a job's options on its first line, and then the plan that's printed for it.
 const plans = embed "../test/plans/"
+
+// These have the options, an attempt's file, a line of dashes and the plan.
+const attempt_plans = embed "../test/attempts/"
 
 test "the plan is printed, and the picture is saved" with scenarios {
   with_tool(() => {
@@ -147,5 +151,61 @@ test "a wrong option exits with 2, and is named" with scenarios {
         and outcome.stdout == ""
         and outcome.stderr.contains(wrong.cut(' ').0)
     }
+  })
+}
+
+test "each attempt in test/attempts prints its plan, from a file or from standard input"
+    with scenarios {
+  (_, file) = each(attempt_plans)
+  text = file.utf8_lossy()
+  (options, some(rest)) = text.cut('\n') else panic("an attempt follows the options")
+  (written, some(printed)) = rest.cut_text("---\n") else panic("a plan follows the attempt")
+  with_tool(() => {
+    write_file("mine.txt", written)
+    expect run_command("{options} --attempt mine.txt -o a.svg") == CommandResult { stdout: printed }
+    expect run_command("{options} --attempt - -o b.svg", input: written)
+      == CommandResult { stdout: printed }
+    expect read_file("a.svg") is some(picture) and read_file("b.svg") == picture
+  })
+}
+
+const failed_attempts: List<(Text, Int, Text)> = [
+  ("# Nothing yet.\n", 2, "no pulses"),
+  ("push 1% at 0 for 1\n".repeat(13), 2, "more than 12 pulses"),
+  ("\npush 100% at 0 for 0.62\nbrake hard\n", 2, "line 3"),
+  (
+    "# A tap that's shorter than half a tick.\npush 100% at 0 for 0.62\n"
+      + "push 100% at 2 for 0.009\nbrake 100% at 10 for 2\n",
+    2,
+    "line 3",
+  ),
+  ("brake 100% at 0 for 1\n", 1, "never moves"),
+  ("push 100% at 0 for 0.62\nbrake 100% at 10 for 0.6\n", 1, "still moving"),
+  ("push 100% at 0 for 2\nbrake 100% at 1001 for 2\n", 1, "over 1000 m"),
+  ("push 1% at 0 for 1\nbrake 1% at 3600 for 1\n", 1, "more than an hour"),
+]
+
+test "an attempt that fails says why, prints no plan and saves nothing" with scenarios {
+  (written, exit_code, reason) = each(failed_attempts)
+  with_tool(() => {
+    outcome = run_command("{yard} --attempt -", input: written)
+    expect outcome.exit_code == exit_code and outcome.stderr.contains(reason)
+    expect outcome.stdout == "" and read_file("a.svg") is none
+  })
+}
+
+test "an attempt that can't be read exits with 2" with scenarios {
+  with_tool(() => {
+    outcome = run_command("{yard} --attempt mine.txt")
+    expect outcome.exit_code == 2 and outcome.stderr.contains("no such file")
+    expect outcome.stdout == "" and read_file("a.svg") is none
+  })
+}
+
+test "a job that's refused is refused in the same words with an attempt" with scenarios {
+  with_tool(() => {
+    refused = run_command("{yard} --shortest-cable 4")
+    expect refused.exit_code == 1
+    expect run_command("{yard} --shortest-cable 4 --attempt -", input: late) == refused
   })
 }

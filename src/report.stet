@@ -1,8 +1,10 @@
 // The plan in words and tables. The picture uses the same wording.
 import unicode
+import ./attempts { Attempt, Outcome }
 import ./forecast { Strike }
 import ./moves { Move }
-import ./planner { Plan, Trial }
+import ./planner { Plan }
+import ./runs { Run }
 import ./trolley { Pulse }
 import ./units { meters }
 
@@ -21,18 +23,42 @@ test acceleration {
   0.00024985123 => "0.0002499 m/s²"
 }
 
-pub fn pulse_name(pulse: Pulse) -> Text {
-  share = ["¼", "½", "¾", "full"][pulse.lever.abs() - 1]
-  "{share} {if pulse.lever > 0 { "push" } else { "brake" }}"
+pub fn pulse_name(run: Run, pulse: Pulse) -> Text {
+  kind = if pulse.lever > 0 { "push" } else { "brake" }
+  match run {
+    :planned(_) => "{["¼", "½", "¾", "full"][pulse.lever.abs() - 1]} {kind}"
+    :driven(_) => kind
+  }
 }
 
-pub fn trial_name(trial: Trial) -> Text {
-  if trial.percent == 0.0 { return "as measured" }
-  "{trial.percent.abs()}% {if trial.percent < 0.0 { "shorter" } else { "longer" }}"
+pub fn cable_name(percent: F64) -> Text {
+  if percent == 0.0 { return "as measured" }
+  "{percent.abs()}% {if percent < 0.0 { "shorter" } else { "longer" }}"
 }
 
 pub fn describe_strike(strike: Strike) -> Text {
   "hits {strike.obstacle?.title() else "the floor"} after {seconds(strike.seconds)}"
+}
+
+// The sentence on where the attempt stops and what it hits, in its two halves.
+pub fn verdict(attempt: Attempt) -> List<Text> {
+  miss = meters(attempt.overshoot.abs())
+  place = if attempt.overshoot == 0 {
+    "at"
+  } else if attempt.overshoot < 0 {
+    "{miss} short of"
+  } else {
+    "{miss} past"
+  }
+
+  ["The attempt stops {place} the destination,", "and {describe_hit(attempt)}."]
+}
+
+fn describe_hit(attempt: Attempt) -> Text {
+  Outcome { percent, strike: some(strike), .. } =
+    attempt.telling_outcome() else return "hits nothing"
+  if percent == 0.0 { return describe_strike(strike) }
+  "{describe_strike(strike)} if the cable is {cable_name(percent)}"
 }
 
 pub fn describe_uncanceled(share: F64) -> Text {
@@ -74,37 +100,67 @@ fn command_row(move: Move, name: Str, start: Int, end: Int, amount: Str) -> List
   ]
 }
 
-fn commands(title: Str, move: Move) -> Text {
+fn command_rows(move: Move) -> List<List<Text>> {
   (lifted, arrived, lowered) = (move.start(:traverse), move.start(:lower), move.start(:hang))
   var rows: List<List<Text>> = [["command", "from tick", "to tick", "at", "for", "amount"]]
   rows.push(command_row(move, "lift", 0, lifted, meters(move.lift())))
   for pulse in move.run.pulses().sorted_by(pulse => pulse.start) {
     amount = acceleration(move.run.acceleration(pulse.lever))
     rows.push(
-      command_row(move, pulse_name(pulse), lifted + pulse.start, lifted + pulse.end, amount)
+      command_row(
+        move,
+        pulse_name(move.run, pulse),
+        lifted + pulse.start,
+        lifted + pulse.end,
+        amount,
+      )
     )
   }
 
   rows.push(command_row(move, "lower", arrived, lowered, meters(move.lowering())))
-  speed = move.run.top_speed().to_fixed(3)
-  "{title}: {seconds(move.seconds(lowered))}, at up to {speed} m/s\n{columns(rows)}"
+  rows
 }
 
-fn trials(plan: Plan) -> Text {
+fn commands(title: Str, move: Move, rows: [List<Text>]) -> Text {
+  speed = move.run.top_speed().to_fixed(3)
+  "{title}: {seconds(move.seconds(move.start(:hang)))}, at up to {speed} m/s\n{columns(rows)}"
+}
+
+// Adds a column of sways to a table whose first row has the headings.
+fn add_sways(edit rows: List<List<Text>>, heading: Str, sways: [F64]) {
+  require rows.size == 1 + sways.size
+
+  rows[0].push(heading)
+  for index, sway in sways { rows[1 + index].push(centimeters(sway)) }
+}
+
+fn attempt_commands(attempt: Attempt) -> Text {
+  var rows = command_rows(attempt.move)
+  add_sways(edit rows, "swing after", [0.0] + attempt.swings + [attempt.as_measured().leftover])
+  listed = commands("Attempt", attempt.move, rows)
+  if attempt.held_back == 0 { return listed }
+  "{listed}The drive held the lever back for {seconds(attempt.move.seconds(attempt.held_back))} in all.\n"
+}
+
+fn trials(plan: Plan, attempt: Attempt?) -> Text {
   var rows: List<List<Text>> = [["cable", "length", "ordinary", "timed"]]
   for trial in plan.shown_trials() {
     rows.push([
-      trial_name(trial),
+      cable_name(trial.percent),
       "{trial.cable.to_fixed(3)} m",
       centimeters(trial.ordinary.leftover),
       centimeters(trial.timed.leftover),
     ])
   }
 
+  if attempt is some(tried) {
+    add_sways(edit rows, "attempt", tried.outcomes.map(outcome => outcome.leftover))
+  }
+
   "Leftover sway, each way, if the cable isn't quite as measured\n{columns(rows)}"
 }
 
-pub fn describe(plan: Plan) -> Text {
+pub fn describe(plan: Plan, attempt: Attempt? = none) -> Text {
   Move { site, travel_height, .. } = plan.timed
   outcome = if plan.ordinary_strike is some(strike) {
     describe_strike(strike)
@@ -112,14 +168,23 @@ pub fn describe(plan: Plan) -> Text {
     "hits nothing"
   }
 
+  var tables: List<Text> = [
+    commands("Timed move", plan.timed, command_rows(plan.timed)),
+    commands("Ordinary move", plan.ordinary, command_rows(plan.ordinary)),
+  ]
+  var ending = "The timed move hits nothing. The ordinary move {outcome}."
+  if attempt is some(tried) {
+    tables.push(attempt_commands(tried))
+    ending.add("\n{verdict(tried).join(" ")}")
+  }
+
   """
     Both moves take the trolley from 0 m to {meters(site.destination)}, with the pane {meters(travel_height)} above the floor.
     There it hangs on {meters(site.cable_at(travel_height))} of cable, and a swing takes {seconds(plan.period())}.
     {remarks(plan)}
 
-    {commands("Timed move", plan.timed)}
-    {commands("Ordinary move", plan.ordinary)}
-    {trials(plan)}
-    The timed move hits nothing. The ordinary move {outcome}.
+    {tables.join("\n")}
+    {trials(plan, attempt)}
+    {ending}
     """
 }

@@ -112,7 +112,7 @@ pub fn pulse_swings(move: Move, footage: Footage) -> Section {
     frames = record(move, footage.ticks, WhatIf { only: pulse })
     (plumb, scale) = (y + height / 2.0, 0.46 * height / widest_sway(frames))
     layers.push(svg.rect("pulse solid", Area { x, y, width, height }))
-    layers.push(label(plumb, pulse_name(pulse)))
+    layers.push(label(plumb, pulse_name(move.run, pulse)))
     layers.push(chart.wave("alone", move, frames, plumb, scale))
     y += height
   }

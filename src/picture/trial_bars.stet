@@ -1,6 +1,6 @@
 // A bar for the sway that's left on each of the wrong cables.
 import ../planner { Trial }
-import ../report { centimeters, trial_name }
+import ../report { cable_name, centimeters }
 import ./footage { Version }
 import ./svg { Area, Section, section_width }
 
@@ -38,7 +38,7 @@ pub fn draw(trials: [Trial], version: Version) -> Section {
     drawing.add(
       svg.text("bold solid middle", x, bar.y - 4.0, centimeters(leftover(trial, version)))
     )
-    drawing.add(svg.text("quiet middle", x, baseline + 15.0, trial_name(trial)))
+    drawing.add(svg.text("quiet middle", x, baseline + 15.0, cable_name(trial.percent)))
   }
 
   Section { height: baseline + 14.0, drawing }
