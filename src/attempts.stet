@@ -70,7 +70,7 @@ fn try_cable(move: Move, trial: Trial) -> Outcome {
   Outcome {
     percent: trial.percent,
     leftover: forecast.predict(move, extra).leftover,
-    strike: forecast.first_strike(move, extra),
+    strike: forecast.first_touch(move, extra),
   }
 }
 

@@ -79,3 +79,16 @@ test "a swing that's only too wild on a wrong cable is refused too" {
   expect planner.plan(job) succeeds
   expect attempt_at(job, pumping) fails Refusal.too_wild
 }
+
+test "a narrow pane can't slip through a thin post between two steps of the simulation" {
+  var job = yard
+  job.site.pane.width = 0.01
+  job.motors.speed = 8
+  left = 41 + Meters.units(10 * each(0..8))
+  job.site.obstacles = [Obstacle { left, right: left + 0.001, height: 7, name: "post" }]
+
+  // The push lasts for about two swings, so the pane hangs nearly straight as it passes, at 8 cm a
+  // step.
+  attempt = attempt_at(job, "push 100% at 0 for 10\nbrake 100% at 12 for 10")
+  expect attempt.outcomes.all(outcome => outcome.strike?.obstacle?.name == "post")
+}

@@ -116,8 +116,46 @@ pub fn first_strike(move: Move, extra_cable: F64 = 0.0) -> Strike? {
   first
 }
 
-fn strike_at(pose: Pose, obstacles: [Obstacle]) -> Strike? {
-  outline = Outline(pose)
+// Like `first_strike`, but it also finds what the pane goes through or clips between two steps, and
+// gives that the later step's time.
+pub fn first_touch(move: Move, extra_cable: F64) -> Strike? {
+  obstacles = move.site.obstacles
+  var first: Strike? = none, previous: Pose? = none
+  move.play(move.watched_until(), WhatIf { extra_cable }, pose => {
+    if first is none { first = strike_at(pose, obstacles) }
+    if first is none
+        and previous is some(earlier)
+        and strike_between(earlier, pose, obstacles) is some(strike) {
+      first = Strike { ..strike, seconds: pose.seconds }
+    }
+
+    previous = pose
+  })
+
+  first
+}
+
+// Poses that are this near each other, in meters, have nothing between them.
+const finest_shift = 0.0001
+
+// Halves the way between two poses for as long as something is near enough to be hit on it.
+fn strike_between(earlier: Pose, later: Pose, obstacles: [Obstacle]) -> Strike? {
+  shift = earlier.greatest_shift(later)
+  middle = earlier.halfway_to(later)
+  if shift < finest_shift or strike_at(middle, obstacles, margin: shift / 2.0) is none {
+    return none
+  }
+
+  strike_at(middle, obstacles)
+    else strike_between(earlier, middle, obstacles)
+    else strike_between(middle, later, obstacles)
+}
+
+// With a margin, the pane is taken to be that much larger on each side.
+fn strike_at(pose: Pose, obstacles: [Obstacle], margin: F64 = 0.0) -> Strike? {
+  var outline = Outline(pose)
+  outline.half_width += margin
+  outline.half_height += margin
   bottom = outline.bounds().bottom
   if bottom < -resting_depth { return Strike { seconds: pose.seconds, obstacle: none } }
 

@@ -122,3 +122,14 @@ test "a tilted pane hits with its own sides, and not its box's" {
   expect strike_at(pose, [Obstacle { left: 2.83, right: 3, height: 9 }]) is none
   expect strike_at(pose, [Obstacle { left: 2.82, right: 3, height: 9 }]) is not none
 }
+
+test "a corner that clips an obstacle between two poses hits it, and one that just misses doesn't" {
+  // The lower left corner goes from (-1, 1.1) to (-0.8, 0.9), by way of (-0.95, 1.05).
+  pendulum = Pendulum { pane: Pane { width: 2, height: 2 }, cable: 1.0 }
+  earlier = Pose { seconds: 0.0, stage: :lower, trolley: 0.0, height: 1.1, pendulum }
+  later = Pose { ..earlier, trolley: 0.2, height: 0.9 }
+  clipped = Obstacle { left: -2, right: -0.95, height: 1.051 }
+  expect strike_at(each(earlier, later), [clipped]) is none
+  expect strike_between(earlier, later, [clipped])?.obstacle == clipped
+  expect strike_between(earlier, later, [Obstacle { ..clipped, height: 1.049 }]) is none
+}

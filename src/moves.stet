@@ -124,6 +124,25 @@ pub fn Pose.free_sway(self) -> F64 {
   @pendulum.free_sway(Swing { angle: @angle, momentum: @momentum })
 }
 
+// No point of the pane goes further than this on the way to another pose.
+pub fn Pose.greatest_shift(self, other: Pose) -> F64 {
+  pane = @pendulum.pane
+  radius = max(@pendulum.cable, other.pendulum.cable) + F64(pane.height) + F64(pane.width) / 2.0
+  (other.trolley - @trolley).abs()
+    + (other.height - @height).abs()
+    + (other.angle - @angle).abs() * radius
+}
+
+// Only the place of the pane is worked out.
+pub fn Pose.halfway_to(self, other: Pose) -> Pose {
+  var middle = self
+  middle.trolley = (@trolley + other.trolley) / 2.0
+  middle.height = (@height + other.height) / 2.0
+  middle.pendulum.cable = (@pendulum.cable + other.pendulum.cable) / 2.0
+  middle.angle = (@angle + other.angle) / 2.0
+  middle
+}
+
 // Ways in which a simulation differs from the move as it was planned.
 pub data WhatIf {
   // The cable was measured this much too short. The pane still starts from where it stands, and the
