@@ -1,8 +1,8 @@
 // Charts that share one time axis, with a cursor that keeps pace with the crane.
 import markup
-import ../moves { Move, Pose, WhatIf }
+import ../moves { Move, Pose }
 import ../report { centimeters, pulse_name }
-import ./footage { Footage, Shot, record, widest_sway }
+import ./footage { Footage, Shot, thin_out, widest_sway }
 import ./svg { Area, Change, Reel, Section, section_width }
 
 // In pixels: the room for a chart's title above it, and for its labels to the left.
@@ -76,40 +76,27 @@ pub fn lever(move: Move, reel: Reel) -> Section {
   ])
 }
 
-// Where there are many frames to a pixel, keeps only those that sway furthest each way.
-fn thin_out(frames: [Pose], columns: Int) -> List<Pose> {
-  var kept = List<Pose>()
-  for chunk in frames.chunks(frames.size.ceil_div(columns)) {
-    low = chunk.find_min_by(pose => pose.sway()) else panic("a chunk isn't empty")
-    high = chunk.find_max_by(pose => pose.sway()) else panic("a chunk isn't empty")
-    kept.push(chunk[min(low, high)])
-    if low != high { kept.push(chunk[max(low, high)]) }
-  }
-
-  kept
-}
-
 // Draws a sway about the line `plumb`, with `scale` pixels to the meter. Up is ahead of the
 // trolley.
 fn Chart.wave(self, class: Str, move: Move, frames: [Pose], plumb: F64, scale: F64) -> Html {
   ahead = F64(move.site.destination).sign()
-  points =
-    thin_out(frames, 600).map(pose => (@x(pose.seconds), plumb - ahead * pose.sway() * scale))
+  points = frames.map(pose => (@x(pose.seconds), plumb - ahead * pose.sway() * scale))
   "{@rule("axis", plumb)}{svg.polyline(class, points)}"
 }
 
 // A row for each pulse, as tall as its share, with the swing that it would start if it were alone.
 // This is what shows why the timed pulses cancel: one's crests are above the next one's troughs.
-pub fn pulse_swings(move: Move, footage: Footage) -> Section {
+pub fn pulse_swings(shot: Shot, footage: Footage) -> Section {
+  move = shot.move
   quarter_height = 18.0
   pulses = move.run.pulses()
   chart = Chart(quarter_height * F64(pulses.sum(pulse => pulse.lever.abs())), footage.reel)
   var layers = List<Html>(), y = chart.area.y
-  for pulse in pulses {
+  for index, pulse in pulses {
     height = quarter_height * F64(pulse.lever.abs())
     x = chart.x(move.seconds(move.start(:traverse) + pulse.start))
     width = chart.x(move.seconds(move.start(:traverse) + pulse.end)) - x
-    frames = record(move, footage.ticks, WhatIf { only: pulse })
+    frames = shot.alone[index]
     (plumb, scale) = (y + height / 2.0, 0.46 * height / widest_sway(frames))
     layers.push(svg.rect("pulse solid", Area { x, y, width, height }))
     layers.push(label(plumb, pulse_name(move.run, pulse)))
@@ -154,7 +141,7 @@ pub fn sway(shot: Shot, footage: Footage) -> Section {
     label(plumb - reach + 12.0, "ahead"),
     label(plumb, "straight"),
     label(plumb + reach, "behind"),
-    chart.wave("curve", shot.move, shot.frames, plumb, reach / widest),
+    chart.wave("curve", shot.move, thin_out(shot.frames), plumb, reach / widest),
     chart.time_axis(),
   ])
   section.height += 18.0

@@ -1,5 +1,6 @@
 import ../planner
 import ../samples { yard }
+import ./footage { record }
 
 test "the lever jumps at the plan's own ticks" {
   changes = lever_changes(planner.plan(yard).ordinary)
@@ -25,7 +26,7 @@ test "thinning a wave keeps its peaks and its order" {
 
 test "each pulse gets a wave, and both charts are as tall" {
   footage = Footage(planner.plan(yard))
-  sections = footage.shots.map(shot => pulse_swings(shot.move, footage))
+  sections = footage.shots.map(shot => pulse_swings(shot, footage))
   expect sections.map(section => section.drawing.text().count("class='alone'")) == [2, 6]
   expect sections[0].height == sections[1].height
 }

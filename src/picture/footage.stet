@@ -9,7 +9,16 @@ pub table Version | title: Str {
   timed           | "Timed pushes"
 }
 
-pub data Shot { version: Version, move: Move, frames: List<Pose>, leftover: F64, strike: Strike? }
+pub data Shot {
+  version: Version,
+  move: Move,
+  frames: List<Pose>,
+  alone: List<List<Pose>>,  // what each pulse would do by itself, thinned out for a chart
+  leftover: F64,
+  leftovers: List<F64>,  // on each cable that the plan shows
+  strike: Strike?,
+}
+
 pub data Footage { ticks: Int, reel: Reel, shots: List<Shot> }
 
 // Evenly spaced poses, close enough for straight lines between them to look smooth.
@@ -27,24 +36,50 @@ pub fn record(move: Move, ticks: Int, what_if: WhatIf = WhatIf {}) -> List<Pose>
   frames
 }
 
-pub fn Footage.new(plan: Plan) -> Footage {
-  ticks = plan.timed.watched_until()  // The timed move is the longer one.
-  trial = plan.as_measured()
-  ordinary = Shot {
-    version: :ordinary,
-    move: plan.ordinary,
-    frames: record(plan.ordinary, ticks),
-    leftover: trial.ordinary.leftover,
-    strike: plan.ordinary_strike,
+// Where there are many frames to a pixel, keeps only those that sway furthest each way.
+pub fn thin_out(frames: [Pose], columns: Int = 600) -> List<Pose> {
+  var kept = List<Pose>()
+  for chunk in frames.chunks(frames.size.ceil_div(columns)) {
+    low = chunk.find_min_by(pose => pose.sway()) else panic("a chunk isn't empty")
+    high = chunk.find_max_by(pose => pose.sway()) else panic("a chunk isn't empty")
+    kept.push(chunk[min(low, high)])
+    if low != high { kept.push(chunk[max(low, high)]) }
   }
 
-  timed = Shot {
-    version: :timed,
-    move: plan.timed,
-    frames: record(plan.timed, ticks),
-    leftover: trial.timed.leftover,
-    strike: none,
-  }
+  kept
+}
+
+fn Shot.new(
+  version: Version,
+  move: Move,
+  ticks: Int,
+  leftover: F64,
+  leftovers: [F64],
+  strike: Strike?,
+) -> Shot {
+  alone = move.run.pulses().map(pulse => thin_out(record(move, ticks, WhatIf { only: pulse })))
+  Shot { version, move, frames: record(move, ticks), alone, leftover, leftovers, strike }
+}
+
+pub fn Footage.new(plan: Plan) -> Footage {
+  ticks = plan.timed.watched_until()  // The timed move is the longer one.
+  (measured, trials) = (plan.as_measured(), plan.shown_trials())
+  ordinary = Shot(
+    :ordinary,
+    plan.ordinary,
+    ticks,
+    measured.ordinary.leftover,
+    trials.map(trial => trial.ordinary.leftover),
+    plan.ordinary_strike,
+  )
+  timed = Shot(
+    :timed,
+    plan.timed,
+    ticks,
+    measured.timed.leftover,
+    trials.map(trial => trial.timed.leftover),
+    none,
+  )
 
   // The still is the widest ordinary sway after both moves have ended.
   seconds = timed.frames[timed.frames.size - 1].seconds

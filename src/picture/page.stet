@@ -57,9 +57,9 @@ pub fn draw(plan: Plan) -> Text {
     Section { height: camera.area.height, drawing: scene.draw(camera, shot, footage.reel) },
     captions.draw(plan, shot, footage.reel),
     charts.lever(shot.move, footage.reel),
-    charts.pulse_swings(shot.move, footage),
+    charts.pulse_swings(shot, footage),
     charts.sway(shot, footage),
-    trial_bars.draw(plan.shown_trials(), shot.version),
+    trial_bars.draw(plan.shown_trials(), shot, footage),
   ]))
 
   page = Area {

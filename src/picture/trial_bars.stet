@@ -1,43 +1,31 @@
 // A bar for the sway that's left on each of the wrong cables.
 import ../planner { Trial }
 import ../report { cable_name, centimeters }
-import ./footage { Version }
+import ./footage { Footage, Shot }
 import ./svg { Area, Section, section_width }
 
 const baseline = 80.0
 const tallest_bar = 34.0
 
-fn leftover(trial: Trial, version: Version) -> F64 {
-  match version {
-    :ordinary => trial.ordinary.leftover
-    :timed => trial.timed.leftover
-  }
-}
-
-// Both versions' bars have the same scale.
-fn bar_heights(trials: [Trial], version: Version) -> List<F64> {
+// All the moves' bars have the same scale.
+fn bar_heights(shot: Shot, footage: Footage) -> List<F64> {
   var widest = 0.0
-  for trial in trials {
-    widest = max(widest, max(trial.ordinary.leftover, trial.timed.leftover))
-  }
-
-  trials.map(trial => tallest_bar * (leftover(trial, version) / widest))
+  for leftover in footage.shots.flat_map(each => each.leftovers) { widest = max(widest, leftover) }
+  shot.leftovers.map(leftover => tallest_bar * (leftover / widest))
 }
 
-pub fn draw(trials: [Trial], version: Version) -> Section {
+pub fn draw(trials: [Trial], shot: Shot, footage: Footage) -> Section {
   var drawing = svg.section_title(
     "What if the cable was measured wrong?",
     "the sway that the same commands leave",
   )
   drawing.add(svg.line("axis", 0.0, baseline, section_width, baseline))
-  heights = bar_heights(trials, version)
+  heights = bar_heights(shot, footage)
   for index, trial in trials {
     x = section_width * (F64(index) + 0.5) / F64(trials.size)
     bar = Area { x: x - 30.0, y: baseline - heights[index], width: 60.0, height: heights[index] }
     drawing.add(svg.rect("solid", bar))
-    drawing.add(
-      svg.text("bold solid middle", x, bar.y - 4.0, centimeters(leftover(trial, version)))
-    )
+    drawing.add(svg.text("bold solid middle", x, bar.y - 4.0, centimeters(shot.leftovers[index])))
     drawing.add(svg.text("quiet middle", x, baseline + 15.0, cable_name(trial.percent)))
   }
 
