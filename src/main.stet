@@ -87,7 +87,7 @@ fn main() -> u8 {
   // The picture and the text both show the one plan, just as the planner returned it. A job that's
   // refused gets neither.
   claim planner.plan.calls.size <= 1
-  claim before page.draw(drawn) {
+  claim before page.draw(drawn, _) {
     any planner.plan(_) returned made { identical(drawn, made) }
   }
 
@@ -115,7 +115,7 @@ fn main() -> u8 {
     return report_error(1, refusal.explain())
   }
 
-  picture = page.draw(plan)
+  picture = page.draw(plan, attempt)
   io.save_or_print(options.out.path(), add => add(picture)) catch e {
     return report_error(3, "{e}")
   }

@@ -57,3 +57,11 @@ pub fn Run.top_speed(self) -> F64 {
     :driven(run) => run.top_speed()
   }
 }
+
+// The lever's setting for a full push.
+pub fn Run.full_push(self) -> Int {
+  match self {
+    :planned(_) => 4
+    :driven(run) => run.full_push()
+  }
+}

@@ -15,6 +15,7 @@ table commentary(version: Version, phase: Phase) -> Str {
   :timed    | :pushing  => "Smaller pushes, half a swing apart. Their swings work against each other."
   :timed    | :coasting => "The swings have canceled, and the pane rides along under the trolley."
   :timed    | :braking  => "The brakes are timed in the same way, so their swings cancel too."
+  :attempt  | _         => "Now the trolley follows your lever, as far as its limits allow."
 }
 
 fn explain_lift(plan: Plan) -> Text {
@@ -35,16 +36,23 @@ fn explain(plan: Plan, version: Version, phase: Phase) -> Text {
 
 data Caption { from: F64, until: F64, words: Text }
 
+// The tick of the run at which each phase begins. An attempt may push and brake in any order.
+fn phases(shot: Shot) -> List<(Int, Phase)> {
+  if shot.version is :attempt { return [(0, :pushing)] }
+  pulses = shot.move.run.pulses()
+  (last_push, first_brake) = (pulses[pulses.size / 2 - 1], pulses[pulses.size / 2])
+  [(0, :pushing), (min(last_push.end, first_brake.start), :coasting), (first_brake.start, :braking)]
+}
+
 fn script(plan: Plan, shot: Shot, reel: Reel) -> List<Caption> {
   move = shot.move
-  pulses = move.run.pulses()
-  (last_push, first_brake) = (pulses[pulses.size / 2 - 1], pulses[pulses.size / 2])
   lifted = move.start(:traverse)
-  cues: List<(Int, Text)> = [
-    (0, explain_lift(plan)),
-    (lifted, explain(plan, shot.version, :pushing)),
-    (lifted + min(last_push.end, first_brake.start), explain(plan, shot.version, :coasting)),
-    (lifted + first_brake.start, explain(plan, shot.version, :braking)),
+  var cues: List<(Int, Text)> = [(0, explain_lift(plan))]
+  for (tick, phase) in phases(shot) {
+    cues.push((lifted + tick, explain(plan, shot.version, phase)))
+  }
+
+  cues += [
     (move.start(:lower), "The trolley has stopped, and the hoist lowers the pane."),
     (
       move.start(:hang),

@@ -9,7 +9,7 @@ import ./svg { Area, Change, Reel, Section, section_width }
 const title_height = 30.0
 const gutter = 76.0
 
-// How far the lever turns for each quarter of a full push.
+// How far the lever turns for each quarter of the strongest push.
 const degrees_per_quarter = 9.0
 
 data Chart { area: Area, reel: Reel }
@@ -34,7 +34,7 @@ fn Chart.finish(self, title: Str, remark: Str, layers: [Html]) -> Section {
   Section { height: @area.bottom(), drawing }
 }
 
-// The lever's setting, in quarters, at the start of the move and at each end of each pulse.
+// The lever's setting at the start of the move and at each end of each pulse.
 fn lever_changes(move: Move) -> List<Change> {
   var ticks = move.run.pulses().flat_map(pulse => [pulse.start, pulse.end]).sorted()
   ticks.dedup()
@@ -51,10 +51,26 @@ const lever_handle: Html = """
   <circle class='steel' r='6'/>
   """
 
-pub fn lever(move: Move, reel: Reel) -> Section {
+// The acceleration that takes a lever all the way over: a planned full push, or an attempt's
+// strongest pulse if that's more. So all the levers have the same scale.
+fn strongest_push(footage: Footage) -> F64 {
+  var strongest = 0.0
+  for shot in footage.shots {
+    run = shot.move.run
+    for pulse in run.pulses() {
+      strongest = max(strongest, run.acceleration(pulse.lever).abs())
+    }
+  }
+
+  strongest
+}
+
+pub fn lever(move: Move, footage: Footage) -> Section {
+  reel = footage.reel
   chart = Chart(72.0, reel)
   neutral = chart.area.middle_y()
-  changes = lever_changes(move)
+  quarters = 4.0 * move.run.acceleration(1).abs() / strongest_push(footage)
+  changes = lever_changes(move).map(change => Change { ..change, amount: quarters * change.amount })
   var points = List<(F64, F64)>(), y = neutral
   for change in changes {
     points.push((chart.x(change.seconds), y))
@@ -65,7 +81,7 @@ pub fn lever(move: Move, reel: Reel) -> Section {
   points.push((chart.area.right(), y))
 
   turns = changes.map(change => Change { ..change, amount: -degrees_per_quarter * change.amount })
-  full = move.run.acceleration(4).abs().to_fixed(3)
+  full = move.run.acceleration(move.run.full_push()).abs().to_fixed(3)
   remark = "a full push is {full} m/s², and the limit is {move.run.motors().acceleration}"
   chart.finish("Control lever", remark, [
     chart.rule("axis", neutral),
@@ -84,23 +100,53 @@ fn Chart.wave(self, class: Str, move: Move, frames: [Pose], plumb: F64, scale: F
   "{@rule("axis", plumb)}{svg.polyline(class, points)}"
 }
 
-// A row for each pulse, as tall as its share, with the swing that it would start if it were alone.
-// This is what shows why the timed pulses cancel: one's crests are above the next one's troughs.
+// In pixels: a row for a quarter of a full push, and the share of a row that its wave reaches.
+const quarter_height = 18.0
+const wave_reach = 0.46
+
+// The widest swing that any one pulse of any move would start.
+fn widest_alone(footage: Footage) -> F64 {
+  var widest = 0.0
+  for shot in footage.shots {
+    for frames in shot.alone { widest = max(widest, widest_sway(frames)) }
+  }
+
+  widest
+}
+
+// A row's height, and its pixels to the meter. The planned pulses are equally long, so rows that
+// are as tall as their shares are on one scale by themselves. An attempt's pulses may be of any
+// length, so beside one, every wave takes the scale of the widest.
+fn row_for(shot: Shot, index: Int, footage: Footage) -> (F64, F64) {
+  (own, widest) = (widest_sway(shot.alone[index]), widest_alone(footage))
+  height = match shot.move.run {
+    :planned(run) => quarter_height * F64(run.pulses()[index].lever.abs())
+    :driven(_) => quarter_height * max(1.0, 4.0 * own / widest)
+  }
+
+  if footage.shots.any(each => each.version is :attempt) {
+    (height, wave_reach * 4.0 * quarter_height / widest)
+  } else {
+    (height, wave_reach * height / own)
+  }
+}
+
+// A row for each pulse, with the swing that it would start if it were alone. This is what shows why
+// the timed pulses cancel: one's crests are above the next one's troughs.
 pub fn pulse_swings(shot: Shot, footage: Footage) -> Section {
   move = shot.move
-  quarter_height = 18.0
   pulses = move.run.pulses()
-  chart = Chart(quarter_height * F64(pulses.sum(pulse => pulse.lever.abs())), footage.reel)
+  rows = List.filled_by(pulses.size, index => row_for(shot, index, footage))
+  chart = Chart(rows.sum(row => row.0), footage.reel)
   var layers = List<Html>(), y = chart.area.y
   for index, pulse in pulses {
-    height = quarter_height * F64(pulse.lever.abs())
+    (height, scale) = rows[index]
     x = chart.x(move.seconds(move.start(:traverse) + pulse.start))
     width = chart.x(move.seconds(move.start(:traverse) + pulse.end)) - x
-    frames = shot.alone[index]
-    (plumb, scale) = (y + height / 2.0, 0.46 * height / widest_sway(frames))
+    plumb = y + height / 2.0
     layers.push(svg.rect("pulse solid", Area { x, y, width, height }))
     layers.push(label(plumb, pulse_name(move.run, pulse)))
-    layers.push(chart.wave("alone", move, frames, plumb, scale))
+    layers.push(chart.wave("alone", move, shot.alone[index], plumb, scale))
     y += height
   }
 
@@ -122,7 +168,7 @@ fn Chart.time_axis(self) -> Html {
   drawn
 }
 
-// Both moves' charts have the same scale.
+// All the moves' charts have the same scale.
 pub fn sway(shot: Shot, footage: Footage) -> Section {
   chart = Chart(104.0, footage.reel)
   area = chart.area

@@ -1,5 +1,5 @@
 import ../planner
-import ../samples { yard }
+import ../samples { attempt_at, yard }
 import ./footage { record }
 
 test "the lever jumps at the plan's own ticks" {
@@ -29,4 +29,22 @@ test "each pulse gets a wave, and both charts are as tall" {
   sections = footage.shots.map(shot => pulse_swings(shot, footage))
   expect sections.map(section => section.drawing.text().count("class='alone'")) == [2, 6]
   expect sections[0].height == sections[1].height
+}
+
+test "the scales grow to take in an attempt that's stronger than the plan" {
+  // On so short a move, a full push is a quarter of the limit.
+  var job = yard
+  job.site.destination = 0.05
+  job.motors.tick_ms = 500
+  plan = planner.plan(job)
+  footage = Footage(plan, attempt_at(job, "push 100% at 0 for 1\nbrake 100% at 3 for 1"))
+  expect strongest_push(Footage(plan)).is_near(0.2, 1e-9) and strongest_push(footage) == 0.8
+
+  (_, common) = row_for(footage.shots[0], 0, footage)
+  for shot in footage.shots {
+    for index, frames in shot.alone {
+      (height, scale) = row_for(shot, index, footage)
+      expect scale == common and scale * widest_sway(frames) < height / 2.0
+    }
+  }
 }

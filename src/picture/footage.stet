@@ -1,4 +1,5 @@
-// The frames of both moves, on one clock.
+// The frames of all the moves, on one clock.
+import ../attempts { Attempt, Outcome }
 import ../forecast { Strike }
 import ../moves { Move, Pose, WhatIf }
 import ../planner { Plan }
@@ -7,6 +8,7 @@ import ./svg { Reel }
 pub table Version | title: Str {
   ordinary        | "Ordinary start and stop"
   timed           | "Timed pushes"
+  attempt         | "Your attempt"
 }
 
 pub data Shot {
@@ -19,7 +21,7 @@ pub data Shot {
   strike: Strike?,
 }
 
-pub data Footage { ticks: Int, reel: Reel, shots: List<Shot> }
+pub data Footage { reel: Reel, shots: List<Shot> }
 
 // Evenly spaced poses, close enough for straight lines between them to look smooth.
 pub fn record(move: Move, ticks: Int, what_if: WhatIf = WhatIf {}) -> List<Pose> {
@@ -61,8 +63,10 @@ fn Shot.new(
   Shot { version, move, frames: record(move, ticks), alone, leftover, leftovers, strike }
 }
 
-pub fn Footage.new(plan: Plan) -> Footage {
-  ticks = plan.timed.watched_until()  // The timed move is the longer one.
+pub fn Footage.new(plan: Plan, attempt: Attempt? = none) -> Footage {
+  var ticks = plan.timed.watched_until()  // The timed move is longer than the ordinary one.
+  if attempt is some(tried) { ticks = max(ticks, tried.move.watched_until()) }
+
   (measured, trials) = (plan.as_measured(), plan.shown_trials())
   ordinary = Shot(
     :ordinary,
@@ -81,12 +85,33 @@ pub fn Footage.new(plan: Plan) -> Footage {
     none,
   )
 
-  // The still is the widest ordinary sway after both moves have ended.
-  seconds = timed.frames[timed.frames.size - 1].seconds
-  ended = plan.timed.seconds(plan.timed.start(:hang))
-  hanging = ordinary.frames.filter(pose => ended <= pose.seconds < seconds)
+  var shots: List<Shot> = [ordinary, timed]
+  if attempt is some(tried) {
+    Outcome { leftover, strike, .. } = tried.as_measured()
+    leftovers = tried.outcomes.map(outcome => outcome.leftover)
+    shots.push(Shot(:attempt, tried.move, ticks, leftover, leftovers, strike))
+  }
+
+  Footage { reel: reel_for(shots), shots }
+}
+
+// The still is the widest sway of the ordinary move or the attempt, after all the moves have ended.
+fn reel_for(shots: [Shot]) -> Reel {
+  seconds = shots[0].frames[shots[0].frames.size - 1].seconds
+  var ended = 0.0
+  for shot in shots {
+    ended = max(ended, shot.move.seconds(shot.move.start(:hang)))
+  }
+
+  var hanging = List<Pose>()
+  for shot in shots {
+    if shot.version is not :timed {
+      hanging.append(shot.frames.filter(pose => ended <= pose.seconds < seconds))
+    }
+  }
+
   still = hanging.max_by(pose => pose.sway().abs()) else panic("the sway is watched for a while")
-  Footage { ticks, reel: Reel { seconds, still_at: still.seconds }, shots: [ordinary, timed] }
+  Reel { seconds, still_at: still.seconds }
 }
 
 pub fn widest_sway(frames: [Pose]) -> F64 {

@@ -1,5 +1,6 @@
 // Lays out the comparison: a card for each move, side by side.
 import markup
+import ../attempts { Attempt }
 import ../planner { Plan }
 import ../report { centimeters, seconds }
 import ../units { meters }
@@ -12,6 +13,7 @@ import ./trial_bars
 
 const title = "Moving glass without swing"
 const style: Html = embed "style.html"
+const attempt_style: Html = "<style>.attempt \{ color: #6d28d9 }</style>\n"
 
 const margin = 20.0
 const padding = 18.0
@@ -25,11 +27,14 @@ fn heading(shot: Shot) -> Section {
   Section { height: 30.0, drawing: "{name}{svg.text("large end", section_width, 16.0, outcome)}" }
 }
 
-fn card(shot: Shot, sections: [Section]) -> Section {
+// Each section gets the room of the tallest one beside it, so that the cards line up.
+fn card(shot: Shot, sections: [Section], all_cards: [List<Section>]) -> Section {
   var content: Html = "", y = padding
-  for section in sections {
+  for row, section in sections {
     content.add(svg.placed(padding, y, section.drawing))
-    y += section.height
+    var height = 0.0
+    for other in all_cards { height = max(height, other[row].height) }
+    y += height
   }
 
   area = Area { x: 0.0, y: 0.0, width: card_width, height: y + padding }
@@ -39,47 +44,58 @@ fn card(shot: Shot, sections: [Section]) -> Section {
   }
 }
 
-fn summary(plan: Plan) -> Text {
+fn summary(plan: Plan, attempt: Attempt?) -> Text {
   site = plan.timed.site
+  cranes = if attempt is none {
+    "Both cranes have the same motors, and"
+  } else {
+    "All three cranes have the same motors, and the first two"
+  }
+
   "A pane of {meters(site.pane.width)} × {meters(site.pane.height)} "
     + "travels {meters(site.destination.abs())} "
     + "on {meters(site.cable_at(plan.timed.travel_height))} of cable, "
     + "where a swing takes {seconds(plan.period())}. "
-    + "Both cranes have the same motors, and start and stop at the same places."
+    + "{cranes} start and stop at the same places."
 }
 
 // Returns a whole SVG file.
-pub fn draw(plan: Plan) -> Text {
-  footage = Footage(plan)
+pub fn draw(plan: Plan, attempt: Attempt? = none) -> Text {
+  footage = Footage(plan, attempt)
   camera = Camera(plan.timed.site, footage, section_width)
-  cards = footage.shots.map(shot => card(shot, [
+  sections: List<List<Section>> = footage.shots.map(shot => [
     heading(shot),
     Section { height: camera.area.height, drawing: scene.draw(camera, shot, footage.reel) },
     captions.draw(plan, shot, footage.reel),
-    charts.lever(shot.move, footage.reel),
+    charts.lever(shot.move, footage),
     charts.pulse_swings(shot, footage),
     charts.sway(shot, footage),
     trial_bars.draw(plan.shown_trials(), shot, footage),
-  ]))
+  ])
+  cards =
+    List.filled_by(sections.size, index => card(footage.shots[index], sections[index], sections))
 
   page = Area {
     x: 0.0,
     y: 0.0,
-    width: 2.0 * card_width + 3.0 * margin,
+    width: margin + F64(cards.size) * (card_width + margin),
     height: cards_top + cards[0].height + margin,
   }
 
-  content = Html.join([
+  var content = Html.join([
     svg.rect("page", page),
     svg.text("title", margin, 42.0, title),
-    svg.text("large quiet", margin, 67.0, summary(plan)),
-    svg.placed(margin, cards_top, cards[0].drawing),
-    svg.placed(2.0 * margin + card_width, cards_top, cards[1].drawing),
+    svg.text("large quiet", margin, 67.0, summary(plan, attempt)),
   ])
+  for index, drawn in cards {
+    content.add(svg.placed(margin + F64(index) * (card_width + margin), cards_top, drawn.drawing))
+  }
+
+  styles: Html = if attempt is none { style } else { "{style}{attempt_style}" }
   document: Html = """
     <svg xmlns='http://www.w3.org/2000/svg' viewBox='0 0 {page.width} {page.height}' role='img'>
     <title>{title}</title>
-    {style}{content}</svg>
+    {styles}{content}</svg>
 
     """
   document.xml()

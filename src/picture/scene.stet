@@ -11,7 +11,7 @@ const below_floor = 26.0
 const least_drop = 120.0
 const most_drop = 330.0
 
-// Turns meters into pixels. Both moves are seen through the same one.
+// Turns meters into pixels. All the moves are seen through the same one.
 pub type Camera { pub readonly area: Area, scale: F64, middle: F64 }
 
 // Frames all that the panes reach and the obstacles near it. Those further off are cropped.
