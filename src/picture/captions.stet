@@ -1,7 +1,9 @@
 // The running commentary under a crane.
 import markup
+import ../attempts { Attempt }
+import ../moves { Move }
 import ../planner { Plan }
-import ../report { centimeters, describe_strike, describe_uncanceled }
+import ../report { centimeters, describe_strike, describe_uncanceled, pulse_name, seconds, verdict }
 import ../units { meters }
 import ./footage { Shot, Version }
 import ./svg { Reel, Section, section_width }
@@ -60,6 +62,28 @@ fn script(plan: Plan, shot: Shot, reel: Reel) -> List<Caption> {
     ),
   ]
 
+  follow(cues, move, reel)
+}
+
+// What each push and brake does to the swing. Some last only a tick, so these have a place of their
+// own, where each stays until the next one starts.
+fn pulse_script(attempt: Attempt, reel: Reel) -> List<Caption> {
+  move = attempt.move
+  swings = [0.0] + attempt.swings
+  var cues = List<(Int, Text)>()
+  for index, pulse in move.run.pulses() {
+    tick = move.start(:traverse) + pulse.start
+    name = "Your {pulse_name(move.run, pulse)} at {seconds(move.seconds(tick))}"
+    change = "from {centimeters(swings[index])} to {centimeters(swings[index + 1])}"
+    cues.push((tick, "{name} takes the swing {change} each way."))
+  }
+
+  cues.push((move.start(:hang), verdict(attempt).join("\n")))
+  follow(cues, move, reel)
+}
+
+// Each cue's words are shown from its tick until the next one's.
+fn follow(cues: [(Int, Text)], move: Move, reel: Reel) -> List<Caption> {
   var captions = List<Caption>()
   for index, (tick, words) in cues {
     from = move.seconds(tick)
@@ -70,12 +94,22 @@ fn script(plan: Plan, shot: Shot, reel: Reel) -> List<Caption> {
   captions
 }
 
-pub fn draw(plan: Plan, shot: Shot, reel: Reel) -> Section {
-  middle = section_width / 2.0
-  var drawing = Html.join(script(plan, shot, reel).map(caption => {
-    reel.during(caption.from, caption.until, svg.text("large middle", middle, 20.0, caption.words))
-  }))
+const middle = section_width / 2.0
+const line_height = 18.0
 
+fn draw_script(captions: [Caption], class: Str, top: F64, reel: Reel) -> Html {
+  Html.join(captions.map(caption => {
+    var lines: Html = ""
+    for index, line in caption.words.lines() {
+      lines.add(svg.text(class, middle, top + line_height * F64(index), line))
+    }
+
+    reel.during(caption.from, caption.until, lines)
+  }))
+}
+
+pub fn draw(plan: Plan, attempt: Attempt?, shot: Shot, reel: Reel) -> Section {
+  var drawing = draw_script(script(plan, shot, reel), "large middle", 20.0, reel)
   if shot.strike is some(strike) {
     words = "It {describe_strike(strike)}! Its swing is drawn as if nothing were in the way."
     drawing.add(
@@ -83,5 +117,7 @@ pub fn draw(plan: Plan, shot: Shot, reel: Reel) -> Section {
     )
   }
 
-  Section { height: 36.0, drawing }
+  (:attempt, some(tried)) = (shot.version, attempt) else return Section { height: 36.0, drawing }
+  drawing.add(draw_script(pulse_script(tried, reel), "large solid middle", 57.0, reel))
+  Section { height: 74.0, drawing }
 }

@@ -1,5 +1,5 @@
 import ../planner
-import ../samples { van, wall, yard }
+import ../samples { attempt_at, late, van, wall, yard }
 import ../site { Obstacle }
 import ./footage { Footage }
 
@@ -42,4 +42,20 @@ test "under both cranes, the first caption says that a lift beside a wall is for
   footage = Footage(plan)
   expect script(plan, footage.shots[each(0, 1)], footage.reel)[0].words
     == "First a lift of 5.5 m, which is higher than the way needs because of the swing."
+}
+
+test "an attempt's captions give the swing before and after each pulse, and then the last line" {
+  attempt = attempt_at(yard, late)
+  reel = Footage(planner.plan(yard), attempt).reel
+  expect pulse_script(attempt, reel).map(caption => (caption.from, caption.words)) == [
+    (3.76, "Your push at 3.76 s takes the swing from 0.0 cm to 29.7 cm each way."),
+    (6.3, "Your push at 6.30 s takes the swing from 29.7 cm to 23.1 cm each way."),
+    (13.9, "Your brake at 13.90 s takes the swing from 23.1 cm to 43.7 cm each way."),
+    (16.44, "Your brake at 16.44 s takes the swing from 43.7 cm to 46.1 cm each way."),
+    (
+      20.56,
+      "The attempt stops 0.059 m past the destination,\n"
+        + "and hits the wall at 11.6 m after 18.00 s if the cable is 10% shorter.",
+    ),
+  ]
 }

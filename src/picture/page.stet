@@ -66,7 +66,7 @@ pub fn draw(plan: Plan, attempt: Attempt? = none) -> Text {
   sections: List<List<Section>> = footage.shots.map(shot => [
     heading(shot),
     Section { height: camera.area.height, drawing: scene.draw(camera, shot, footage.reel) },
-    captions.draw(plan, shot, footage.reel),
+    captions.draw(plan, attempt, shot, footage.reel),
     charts.lever(shot.move, footage),
     charts.pulse_swings(shot, footage),
     charts.sway(shot, footage),
