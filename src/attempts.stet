@@ -25,6 +25,11 @@ pub fn Attempt.as_measured(self) -> Outcome {
 
 // The cable whose hit is reported, or none if nothing is hit on any.
 pub fn Attempt.telling_outcome(self) -> Outcome? {
+  claim (result is none) == every outcome in @outcomes { outcome.strike is none }
+  claim if result is some(told) {
+    told.strike is not none and any outcome in @outcomes { identical(outcome, told) }
+  }
+
   hits = @outcomes.filter(outcome => outcome.strike is not none)
   hits.first_where(outcome => outcome.percent == 0.0) else hits.first()
 }
@@ -43,6 +48,24 @@ pub fn Refusal.explain(self) -> Text {
 
 // The pulses' ticks count from the end of the lift, and their levers are in percent.
 pub fn try_out(plan: Plan, pulses: [Pulse]) -> Attempt {
+  // It has the plan's site, lift and lowering, and these pulses drive the plan's motors.
+  claim if succeeds {
+    identical(result.move, Move { ..plan.timed, run: result.move.run })
+  }
+
+  claim if succeeds {
+    result.move.run is :driven(run)
+      and Drive(pulses, plan.timed.run.motors(), plan.timed.site.destination) returns asked_for
+      and run == asked_for
+  }
+
+  // No cable that's shown is left out.
+  claim if succeeds and plan.shown_trials() returns shown {
+    result.outcomes.size == shown.size and every index in 0..shown.size {
+      is_outcome(result.outcomes[index], result.move, shown[index].percent)
+    }
+  }
+
   destination = plan.timed.site.destination
   drive = Drive(pulses, plan.timed.run.motors(), destination) catch unfinished {
     fail Refusal.unfinished(unfinished)
@@ -65,7 +88,17 @@ pub fn try_out(plan: Plan, pulses: [Pulse]) -> Attempt {
   }
 }
 
+spec fn is_outcome(outcome: Outcome, move: Move, percent: F64) -> Bool {
+  extra = F64(move.site.cable - move.lift()) * percent / 100.0
+  identical(outcome.percent, percent)
+    and forecast.predict(move, extra) returns predicted
+    and identical(outcome.leftover, predicted.leftover)
+    and identical(outcome.strike, forecast.first_touch(move, extra))
+}
+
 fn try_cable(move: Move, trial: Trial) -> Outcome {
+  claim if succeeds { is_outcome(result, move, trial.percent) }
+
   extra = F64(move.site.cable_at(move.travel_height)) * trial.percent / 100.0
   Outcome {
     percent: trial.percent,

@@ -95,6 +95,19 @@ fn main() -> u8 {
     any planner.plan(_) returned made { identical(told, made) }
   }
 
+  // An attempt is tried beside that plan, and both show just what came of it.
+  claim before attempts.try_out(beside, _) {
+    any planner.plan(_) returned made { identical(beside, made) }
+  }
+
+  claim before page.draw(_, drawn) {
+    every attempts.try_out(_, _) returned tried { drawn is some(shown) and identical(shown, tried) }
+  }
+
+  claim before report.describe(_, told) {
+    any page.draw(_, drawn) returned _ { identical(told, drawn) }
+  }
+
   claim before io.save_or_print(_, _) { page.draw returned _ }
   claim never uses files except [io.save_or_print, io.reader_or_stdin, io.Reader.read_all]
   claim before planner.plan(planned) {
