@@ -201,8 +201,6 @@ pub proof fn follows_the_lever(drive: Drive, tick: Int) {
       prove follows(leg, drive.legs[index + 1])
       is_in_leg(drive, index + 1, tick + 1)
     }
-  } else if tick == -1 {
-    is_in_leg(drive, 0, 0)
   }
 }
 
