@@ -35,7 +35,13 @@ class Chart:
             expect_near(actual, expected, 1)
 
 
-def check_lever(job, chart, move, full_push):
+def strongest_push(job, moves):
+    """The acceleration, toward the destination, that takes every lever all the way over."""
+    strongest = max(abs(pulse.amount) for move in moves for pulse in move.commands[1:-1])
+    return math.copysign(strongest, job.to)
+
+
+def check_lever(job, chart, move, full_push, strongest):
     remark = words(chart.shapes)[1].replace(",", "").split()
     expect_near(float(remark[4]), abs(full_push), 0.00056)
     assert float(remark[-1]) == job.acceleration
@@ -48,32 +54,46 @@ def check_lever(job, chart, move, full_push):
         assert y == to_y
         states = move.states[chart.step(from_x) + 2 : max(chart.step(to_x) - 2, 0)]
         for push in {state.push for state in states}:
-            expect_near(neutral - y, 30 * push / full_push, 0.05)
+            expect_near(neutral - y, 30 * push / strongest, 0.05)
 
     # The knob is up for a push, and down for a brake.
     for pulse in move.commands[1:-1]:
         knob = the("knob", shapes(chart.section, (pulse.start + 0.5) * STEP)).points[0][1]
-        turned = math.radians(36 * move.states[pulse.start].push / full_push)
+        turned = math.radians(36 * move.states[pulse.start].push / strongest)
         expect_near(neutral - knob, 51 * math.sin(turned), 0.1)
 
 
-def check_pulse_swings(job, chart, move):
-    lift, *pulses, lower = move.commands
-    pulses.sort(key=lambda pulse: pulse.name.endswith("brake"))
+def swing_alone(job, chart, move, pulse):
+    """The states if the pane felt only this pulse, and the widest sway that the chart has."""
+    states, _ = replay(job, [move.commands[0], pulse, move.commands[-1]])
+    return states, max(abs(state.sway) for state in states[: chart.step(chart.right)])
+
+
+def check_pulse_swings(job, chart, move, moves):
+    pulses = move.commands[1:-1]
+    if not move.stop:
+        pulses.sort(key=lambda pulse: pulse.name.endswith("brake"))
     assert words(chart.shapes)[2:] == [pulse.name for pulse in pulses]
 
+    # Beside an attempt, all the waves have one scale. Otherwise each fills its row.
+    common = len(moves) == 3 and 0.46 * 72 / max(
+        swing_alone(job, chart, each, pulse)[1] for each in moves for pulse in each.commands[1:-1]
+    )
     rows = zip(pulses, of_class("pulse", chart.shapes), of_class("alone", chart.shapes), strict=True)
     for pulse, bar, wave in rows:
         left, top, right, bottom = bar.box
         expect_near(left, chart.x(pulse.start), 0.02)
         expect_near(right, chart.x(pulse.end), 0.02)
-        share = abs(pulse.amount) / sum(abs(each.amount) for each in pulses)
-        expect_near(bottom - top, (chart.bottom - chart.top) * share, 0.1)
+        states, widest = swing_alone(job, chart, move, pulse)
+        if move.stop:
+            # It's rounded up to a whole pixel.
+            expect_near(bottom - top, max(18, common * widest / 0.46) + 0.5, 0.6)
+        else:
+            share = abs(pulse.amount) / sum(abs(each.amount) for each in pulses)
+            expect_near(bottom - top, (chart.bottom - chart.top) * share, 0.1)
 
-        # Each wave is scaled to fill its row.
-        states, _ = replay(job, [lift, pulse, lower])
-        widest = max(abs(state.sway) for state in states[: chart.step(chart.right)])
-        chart.expect_wave(job, wave, states, (top + bottom) / 2, 0.46 * (bottom - top) / widest)
+        scale = common or 0.46 * (bottom - top) / widest
+        chart.expect_wave(job, wave, states, (top + bottom) / 2, scale)
 
 
 def check_sway(job, chart, move, widest):
@@ -110,34 +130,39 @@ def check_bars(section, move, cables, widest):
 def check_captions(section, move):
     lift, *pulses, lower = move.commands
     first_brake = next(pulse for pulse in pulses if pulse.name.endswith("brake"))
+    set_off = pulses[0].start if move.stop else lift.end  # An attempt may wait first.
     for step, phrase in [
         (lift.end - 1, f"lift of {lift.amount:g} m"),
-        (lift.end + 1, "push"),
+        (set_off + 1, "push"),
         (first_brake.start + 1, "brake"),
         (lower.start - 1, "brake"),
         (lower.start + 1, "lowers the pane"),
         (lower.end + 1, f"{move.leftover:.1f} cm each way"),
     ]:
         shown = shapes(section, step * STEP)
-        assert phrase in the("large", shown).text
+        # An attempt's pushes and brakes have a line of their own.
+        own = of_class("solid", shown) if move.stop else []
+        usual = [shape for shape in shown if shape not in own]
+        assert phrase in the("large", own if own and phrase in ("push", "brake") else usual).text
         if abs(step * STEP - move.strike) > 0.006:
             alarms = words(of_class("alarm", shown))
             assert len(alarms) == (step * STEP > move.strike)
             assert all(f"after {move.strike:.2f} s" in alarm for alarm in alarms)
 
 
-def check_charts(job, card, seconds, move, both, cables):
+def check_charts(job, card, seconds, move, moves, cables):
     heading, _, captions, lever, pulse_swings, sway, bars = card.findall("{*}g")
     title, outcome = words(shapes(heading))
-    assert title.lower().startswith(card.get("class"))
+    assert title.lower().removeprefix("your ").startswith(card.get("class"))
     took = float(outcome.split()[1])
     expect_near(took, move.commands[-1].end * STEP, 0.0051)
     assert outcome.endswith(f"leaves {move.leftover:.1f} cm of sway")
 
-    # Both cards have the same scales, so that they can be compared.
-    widest = max(abs(state.sway) for each in both for state in each.states)
+    # All the cards have the same scales, so that they can be compared.
+    widest = max(abs(state.sway) for each in moves for state in each.states)
     check_captions(captions, move)
-    check_lever(job, Chart(lever, seconds), move, both[0].commands[1].amount)
-    check_pulse_swings(job, Chart(pulse_swings, seconds), move)
+    full_push = job.acceleration if move.stop else moves[0].commands[1].amount
+    check_lever(job, Chart(lever, seconds), move, full_push, strongest_push(job, moves))
+    check_pulse_swings(job, Chart(pulse_swings, seconds), move, moves)
     check_sway(job, Chart(sway, seconds), move, widest)
-    check_bars(bars, move, cables, max(leftover for each in both for leftover in each.leftovers))
+    check_bars(bars, move, cables, max(leftover for each in moves for leftover in each.leftovers))

@@ -9,7 +9,7 @@ from dataclasses import dataclass
 STEP = 0.001
 GRAVITY = 9.80665
 COMMAND = re.compile(
-    r"^(lift|lower|\S+ push|\S+ brake) +(\d+) +(\d+) +(\S+) s +(\S+) s +(\S+) m", re.M
+    r"^(lift|lower|(?:\S+ )?push|(?:\S+ )?brake) +(\d+) +(\d+) +(\S+) s +(\S+) s +(\S+) m", re.M
 )
 
 
@@ -41,7 +41,7 @@ class Job:
     clearance: float = 0.2
     shortest_cable: float = 0.5
 
-    def run(self):
+    def run(self, attempt=None):
         """Saves a.svg and returns the printed plan, or returns None if the job is refused."""
         arguments = ["--pane", f"{self.width}x{self.height}", "-o", "a.svg"]
         for name, value in vars(self).items():
@@ -49,9 +49,11 @@ class Job:
                 arguments += ["--" + name.replace("_", "-"), str(value)]
         for each in self.obstacles:
             arguments += ["--obstacle", f"{each.left},{each.right},{each.height},{each.name}"]
+        if attempt:
+            arguments += ["--attempt", "-"]
 
         done = subprocess.run(
-            [os.environ["PROGRAM"], *arguments], capture_output=True, encoding="utf-8"
+            [os.environ["PROGRAM"], *arguments], input=attempt, capture_output=True, encoding="utf-8"
         )
         assert done.returncode in (0, 1), done.stderr
         return done.stdout if done.returncode == 0 else None
@@ -130,10 +132,10 @@ def replay(job, commands, extra_cable=0.0):
     return states, max(abs(state.sway) for state in states[end:])
 
 
-def outlines(job, states):
+def outlines(job, states, stop=None):
     """The pane's corners in each state, clockwise from its top left."""
     # The printed pushes are rounded, which would add up to millimeters over a long way.
-    stretch = job.to / states[-1].place
+    stretch = (stop or job.to) / states[-1].place
     rail = job.rail() + states[0].cable - job.cable
     half = job.width / 2
     all_corners = []

@@ -2,7 +2,7 @@
 import math
 from dataclasses import dataclass
 
-from charts import check_charts
+from charts import check_charts, strongest_push
 from crane import STEP, expect_near, outlines
 from viewer import duration, of_class, shapes, the, words
 
@@ -16,6 +16,7 @@ class Move:
     leftovers: list  # in centimeters, on each cable
     leftover: float  # on the measured one
     strike: float  # when it's said to hit something, or infinity
+    stop: float = None  # where the trolley stops, if it's an attempt
 
 
 def expect_points(actual, expected, tolerance=0.5):
@@ -27,7 +28,7 @@ def numbers(animation, attribute="values"):
     return [float(value.split()[-1]) for value in animation.get(attribute).split(";")]
 
 
-def check_frames(job, card, states, full_push):
+def check_frames(job, card, states, strongest):
     """Returns where the trolley starts and stops."""
     trolley, swing, cable, pane = card.findall(".//{*}svg//{*}animateTransform")
     scale = float(card.find(".//*[@class='glass']").get("width")) / job.width
@@ -45,7 +46,7 @@ def check_frames(job, card, states, full_push):
     starts = [round(share * seconds / STEP) for share in numbers(lever, "keyTimes")]
     for first, last, degrees in zip(starts, starts[1:] + [len(states)], numbers(lever)):
         for state in states[first:last]:
-            expect_near(-degrees / 36, state.push / full_push, 0.001)
+            expect_near(-degrees / 36, state.push / strongest, 0.001)
 
     return frames[0][0], frames[-1][0]
 
@@ -102,7 +103,7 @@ def middle(points):
 
 def check_scene(job, card, move, still_at):
     drawing = card.find(".//{*}svg")
-    still, corners = shapes(drawing), outlines(job, move.states)
+    still, corners = shapes(drawing), outlines(job, move.states, move.stop)
     assert the("sky", still).box == (0, 0, float(drawing.get("width")), float(drawing.get("height")))
     check_site(job, still)
 
@@ -121,16 +122,20 @@ def check_scene(job, card, move, still_at):
             assert bool(of_class("crack", scene)) == (step * STEP > move.strike)
 
 
-def check_picture(job, page, ordinary, timed, cables):
+def check_picture(job, page, moves, cables):
+    """The moves are the ordinary one, the timed one and any attempt."""
+    ordinary, timed, *attempts = moves
+    ended = max(move.commands[-1].end for move in moves) * STEP
     animations = page.findall(".//*[@dur]")
     [seconds] = {duration(animation) for animation in animations}
-    assert seconds > timed.commands[-1].end * STEP
+    assert seconds > ended
 
     everything = shapes(page)
-    sheet, (left, right) = the("page", everything).box, of_class("card", everything)
+    sheet, cards = the("page", everything).box, of_class("card", everything)
     assert page.get("viewBox") == "{:g} {:g} {:g} {:g}".format(*sheet)
-    assert 0 < left.box[0] < left.box[2] < right.box[0] < right.box[2] < sheet[2]
-    assert left.box[1::2] == right.box[1::2] and right.box[3] < sheet[3]
+    edges = [0, *(edge for card in cards for edge in card.box[::2]), sheet[2]]
+    assert len(cards) == len(moves) and edges == sorted(set(edges))
+    assert all(card.box[1::2] == cards[0].box[1::2] and card.box[3] < sheet[3] for card in cards)
 
     summary = words(everything)[1]
     assert f"{job.width:g} m × {job.height:g} m travels {abs(job.to):g} m" in summary
@@ -139,15 +144,16 @@ def check_picture(job, page, ordinary, timed, cables):
     # The still is the widest sway that's left, at the time that the cursors point to.
     plot, cursor = of_class("plot", everything)[0].box, of_class("cursor", everything)[0].box
     still_at = (cursor[0] - plot[0]) / (plot[2] - plot[0]) * seconds
-    assert still_at > timed.commands[-1].end * STEP - 0.001
-    widest = ordinary.leftover
-    expect_near(abs(ordinary.states[round(still_at / STEP)].sway) * 100, widest, 0.15 + widest / 200)
+    assert still_at > ended - 0.001
+    wider = max([ordinary, *attempts], key=lambda move: move.leftover)
+    widest = wider.leftover
+    expect_near(abs(wider.states[round(still_at / STEP)].sway) * 100, widest, 0.15 + widest / 200)
 
-    ends, full_push = [], ordinary.commands[1].amount
-    for name, move in [("ordinary", ordinary), ("timed", timed)]:
+    ends = []
+    for name, move in zip(["ordinary", "timed", "attempt"], moves):
         card = page.find(f".//*[@class='{name}']")
-        ends.append(check_frames(job, card, move.states, full_push))
+        ends.append(check_frames(job, card, move.states, strongest_push(job, moves)))
         check_scene(job, card, move, still_at)
-        check_charts(job, card, seconds, move, [ordinary, timed], cables)
+        check_charts(job, card, seconds, move, moves, cables)
 
     assert ends[0] == ends[1]

@@ -181,7 +181,7 @@ def check(job):
 
     moves[0].strike = check_last_line(job, last_line, outlines(job, moves[0].states))
     page = ElementTree.parse("a.svg").getroot()
-    check_picture(job, page, *moves, [trial[0] for trial in trials])
+    check_picture(job, page, moves, [trial[0] for trial in trials])
     check_reason_for_lift(job, opening, page, timed[0].amount)
     return printed
 

@@ -121,7 +121,7 @@ fn row_for(shot: Shot, index: Int, footage: Footage) -> (F64, F64) {
   (own, widest) = (widest_sway(shot.alone[index]), widest_alone(footage))
   height = match shot.move.run {
     :planned(run) => quarter_height * F64(run.pulses()[index].lever.abs())
-    :driven(_) => quarter_height * max(1.0, 4.0 * own / widest)
+    :driven(_) => (quarter_height * max(1.0, 4.0 * own / widest)).ceil()
   }
 
   if footage.shots.any(each => each.version is :attempt) {
