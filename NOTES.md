@@ -69,7 +69,7 @@
   0.01 m.
 - With `-o -`, the picture goes to standard output and the plan to standard error.
 - The animation runs in real time and repeats. A viewer that can't animate shows the widest leftover
-  sway.
+  sway of the ordinary move or the attempt, once all the moves have ended.
 
 ### An attempt
 - Its file has 1 to 12 pulses, in any order. Blank lines and those that start with `#` are skipped,
