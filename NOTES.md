@@ -1,17 +1,17 @@
 # Notes
 
 ## Open questions
-- **Should an attempt's card show its lever as written, or as the drive gave it?** It shows what the
-  drive gave, so that the lever, each pulse's swing and the captions match the printed rows. The
-  time that was held back is only in the printed plan.
+- **What should become of a `--lift` that's too low for something on the way?** The ticket only
+  refuses one that's too high. But carrying the pane that low would break rule 3, and raising it
+  would break rule 11. So the job is refused, and the message names what's in the way.
 
 ## Rules that must always hold
 1. The trolley never goes faster, or speeds up or brakes harder, than the limits I gave, whatever an
    attempt's file says.
 2. Every command falls on a whole control tick, in an attempt too.
 3. The pane is lifted before it crosses anything that its predicted swing could touch, even if the
-   cable's length is slightly wrong. If that can't be done, I'm told why, and get no plan. An attempt
-   shares that lift, but may hit anything.
+   cable's length is slightly wrong. If that can't be done, or not with the lift that I asked for, I'm
+   told why, and get no plan. An attempt shares that lift, but may hit anything.
 4. Both planned moves start at rest at the pickup, and stop at rest exactly at my destination.
 5. The timed pushes cancel the swing as nearly as whole ticks allow, and the sway that I'm shown is
    what a pendulum would do.
@@ -23,6 +23,10 @@
 9. An attempt never changes the other two moves or their figures. Without one, nothing that's printed
    or drawn shows a trace of it.
 10. If the attempt would hit something on any listed cable, I'm told.
+11. If I give `--lift`, every move makes exactly that lift, or I get no plan. If I don't, nothing
+    that's printed or drawn shows a trace of it.
+12. The plan and the picture give the lift that the moves really make.
+13. An attempt's card shows the lever as the drive gave it, and not as it was written.
 
 ## Other rules
 - The pane starts on the tallest thing under its middle. It ends hanging `--clearance` above what's
@@ -56,9 +60,10 @@
   - a tick is longer than a quarter of a swing
   - either move would slacken the cable or swing the pane up to the rail
   - the animation would last more than an hour
-- The lift is raised until the traverse is clear. If that gives no safe plan, each higher twentieth
-  of what the hoist can wind in is tried, and the first safe one is taken. If none is, the refusal
-  is about the low lift, and a height between the twentieths might still have been safe.
+- Without `--lift`, the lift is raised until the traverse is clear. If that gives no safe plan, each
+  higher twentieth of what the hoist can wind in is tried, and the first safe one is taken. If none
+  is, the refusal is about the low lift, and a height between the twentieths might still have been
+  safe.
 - Whatever the swing comes near is "on the way", even a post behind the pickup. A lift over it needs
   no other reason.
 - If a higher lift is taken in that way, the plan says that it's higher than the way needs, and
@@ -70,6 +75,17 @@
 - With `-o -`, the picture goes to standard output and the plan to standard error.
 - The animation runs in real time and repeats. A viewer that can't animate shows the widest leftover
   sway of the ordinary move or the attempt, once all the moves have ended.
+
+### A lift that's asked for
+- `--lift` counts from where the pane stands at the pickup, and doesn't change where it ends.
+- It may leave exactly `--shortest-cable`. One that would leave less is refused for that, whatever
+  else is wrong with the job.
+- It has to pass the same checks as a lift that the program picks, and no other height is tried. So
+  it's too low unless the lowest dip of a corner, anywhere in either move's traverse, is
+  `--clearance` above the floor and all that's on the way. Over a bare floor, a lift of just
+  `--clearance` is too low.
+- The plan and the first caption under each crane say that it was asked for. They never say that it's
+  higher than the way needs.
 
 ### An attempt
 - Its file has 1 to 12 pulses, in any order. Blank lines and those that start with `#` are skipped,
