@@ -34,13 +34,17 @@ pub data Job {
 // Both moves, on a cable that's really `percent` longer during the traverse than the plan supposes.
 pub data Trial { percent: F64, cable: F64, timed: Forecast, ordinary: Forecast }
 
+pub type LiftReason =
+  | clears_the_way
+  | higher_than_needed(Text)  // with what's wrong with the lowest lift
+
 pub data Plan {
   timed: Move,
   ordinary: Move,
   trials: List<Trial>,  // on the evenly spaced cables, and then the worst shorter and longer ones
   sweep: Sweep,         // what the lift has to keep clear
   ordinary_strike: Strike?,
-  why_higher: Text?,  // what's wrong with the lowest lift, if this is more than the way needs
+  lift_reason: LiftReason,
 }
 
 // The trial whose cable is just as it was measured.
@@ -145,30 +149,33 @@ pub fn plan(job: Job) -> Plan {
   claim if succeeds {
     every try_lowest(_, _) failed refusal {
       if refusal is :lift_too_high(_, _) {
-        result.why_higher is none
+        result.lift_reason is :clears_the_way
       } else {
-        result.why_higher == refusal.reason(job)
+        result.lift_reason == :higher_than_needed(refusal.reason(job))
       }
     }
   }
 
-  claim if succeeds and try_lowest returned _ { result.why_higher is none }
+  claim if succeeds and try_lowest returned _ { result.lift_reason is :clears_the_way }
 
   if job.site.destination == 0 { fail Refusal.goes_nowhere }
   check_pickup(job.site)
 
   site = job.site
   least = next_height(job, site.pickup_height(), still_sweep(site, site.destination))
-  var why_higher: Text? = none
+  var lift_reason = LiftReason.clears_the_way
   found = try_lowest(job, least) catch refusal {
     // If the cable was only too short, the lift that fits it is still there to clear the way.
-    if refusal is not :lift_too_high(_, _) { why_higher = refusal.reason(job) }
+    if refusal is not :lift_too_high(_, _) {
+      lift_reason = :higher_than_needed(refusal.reason(job))
+    }
+
     try_higher(job, least) else fail refusal
   }
 
   Candidate { timed, ordinary, trials, sweep } = take found
   ordinary_strike = forecast.first_strike(ordinary)
-  Plan { timed, ordinary, trials, sweep, ordinary_strike, why_higher }
+  Plan { timed, ordinary, trials, sweep, ordinary_strike, lift_reason }
 }
 
 // Both moves at one height and what they would do, whether or not that's safe.

@@ -78,8 +78,11 @@ fn timing(plan: Plan) -> Text {
 // The sentences under the route. Only a lift that's higher than the way needs is remarked on.
 fn remarks(plan: Plan) -> Text {
   pulses = "{timing(plan)}\nAny pulses that overlap add up."
-  reason = plan.why_higher else return pulses
-  "{pulses}\nThe lift is higher than the way needs. With the lowest lift, {reason}."
+  match plan.lift_reason {
+    :clears_the_way => pulses
+    :higher_than_needed(reason) =>
+      "{pulses}\nThe lift is higher than the way needs. With the lowest lift, {reason}."
+  }
 }
 
 // The first column is aligned to the left, and the others to the right.

@@ -22,8 +22,10 @@ table commentary(version: Version, phase: Phase) -> Str {
 
 fn explain_lift(plan: Plan) -> Text {
   lift = "First a lift of {meters(plan.timed.lift())}"
-  if plan.why_higher is none { return "{lift}, to clear all that's on the way." }
-  "{lift}, which is higher than the way needs because of the swing."
+  match plan.lift_reason {
+    :clears_the_way => "{lift}, to clear all that's on the way."
+    :higher_than_needed(_) => "{lift}, which is higher than the way needs because of the swing."
+  }
 }
 
 // Whole ticks can't always put the timed pulses half a swing apart.
