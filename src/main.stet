@@ -22,6 +22,7 @@ data Options {
   obstacles: List<Obstacle>,     // something on the floor, such as 3,6,2.5,van
   out: cli.FileOrDash,           // where to save the animated SVG, or - to print it
   attempt: cli.FileOrDash?,      // your own pulses, in lines like: push 100% at 0 for 0.62
+  lift: Length?,                 // how far to raise the pane at the pickup (a safe lift by default)
   speed: Limit = 1,              // the trolley's speed limit
   acceleration: Limit = 0.8,     // the trolley's limit for pushing and braking
   hoist_speed: Limit = 0.75,     // the hoist's speed limit
@@ -39,6 +40,7 @@ Options is cli.Cli {
   obstacles as "--obstacle LEFT,RIGHT,HEIGHT[,NAME]"
   out as "-o --out FILE"
   attempt as "--attempt FILE"
+  lift as "--lift METERS"
   speed as "--speed M/S"
   acceleration as "--acceleration M/S2"
   hoist_speed as "--hoist-speed M/S"
@@ -61,6 +63,7 @@ fn Options.job(self) -> Job {
     clearance: @clearance,
     shortest_cable: @shortest_cable,
     cable_error: @cable_error,
+    lift: @lift,
   }
 }
 
@@ -72,6 +75,7 @@ spec fn asks_for(options: Options, job: Job) -> Bool {
     and (motors.hoist_speed, motors.tick_ms) == (options.hoist_speed, options.tick)
     and (job.clearance, job.shortest_cable) == (options.clearance, options.shortest_cable)
     and (job.split.pulses, job.cable_error) == (options.pulses, options.cable_error)
+    and job.lift == options.lift
 }
 
 fn report_error(exit_code: u8, message: Str) -> u8 {

@@ -141,6 +141,55 @@ test "a lift that only just fits the cable is still said to clear the way" with 
   })
 }
 
+const bare_floor = "--cable 6 --pane 2x1.5 --to 10 -o a.svg"
+
+test "a lift that's asked for may leave the shortest cable, and no less" with scenarios {
+  with_tool(() => {
+    expect run_command("{bare_floor} --shortest-cable 1.8 --lift 4.201") == CommandResult {
+      exit_code: 1,
+      stderr: "glassmove: a lift of 4.201 m would leave too little of the 6 m cable, "
+        + "since --shortest-cable is 1.8 m. Lower --lift\n",
+    }
+
+    expect run_command("{bare_floor} --lift 1000").stderr.contains("--shortest-cable")
+    expect read_file("a.svg") is none
+    expect run_command("{bare_floor} --shortest-cable 1.8 --lift 4.2").stdout
+      .contains("hangs on 1.8 m of cable")
+  })
+}
+
+const too_low: List<(Text, Text, Text)> = [
+  (yard, "2", "the van at 3 m"),
+  (yard, "2.7", "the van at 3 m"),  // Only a dipping corner is too low.
+  (bare_floor, "0.01", "the floor"),
+  (bare_floor, "0.2", "the floor"),
+  ("{bare_floor} --obstacle 8,12,4,roof", "3", "the roof at 8 m"),  // It's below where it ends.
+  ("{bare_floor} --obstacle -2,2,1.2,truck", "0.1", "the truck at -2 m"),
+  ("{bare_floor} --obstacle -2,-1.2,4,post", "3", "the post at -2 m"),  // Only the swing is near.
+]
+
+test "a lift that's too low is refused, and what's in the way is named" with scenarios {
+  (options, lift, obstacle) = each(too_low)
+  with_tool(() => {
+    expect run_command("{options} --lift {lift}") == CommandResult {
+      exit_code: 1,
+      stderr: "glassmove: a lift of {lift} m is too low to keep the pane and its swing "
+        + "0.2 m above {obstacle}. Raise --lift, or lower --clearance\n",
+    }
+
+    expect read_file("a.svg") is none
+  })
+}
+
+test "a lift that isn't a length exits with 2, and is named" with scenarios {
+  wrong = each("0", "0.009", "-4", "1000.001", "4.0001", "high")
+  with_tool(() => {
+    outcome = run_command("{bare_floor} --lift {wrong}")
+    expect outcome.exit_code == 2 and outcome.stderr.contains("--lift")
+    expect outcome.stdout == "" and read_file("a.svg") is none
+  })
+}
+
 test "a wrong option exits with 2, and is named" with scenarios {
   with_tool(() => {
     for wrong in [

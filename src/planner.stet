@@ -29,12 +29,14 @@ pub data Job {
   clearance: Length,
   shortest_cable: Length,
   cable_error: Percent,
+  lift: Length? = none,  // from where the pane stands at the pickup, or none to have one found
 }
 
 // Both moves, on a cable that's really `percent` longer during the traverse than the plan supposes.
 pub data Trial { percent: F64, cable: F64, timed: Forecast, ordinary: Forecast }
 
 pub type LiftReason =
+  | asked_for
   | clears_the_way
   | higher_than_needed(Text)  // with what's wrong with the lowest lift
 
@@ -86,6 +88,8 @@ pub type Refusal =
   | starts_inside(Obstacle)
   | too_close(Obstacle)
   | lift_too_high(needed: Meters, over: Obstacle?)
+  | asked_too_high(lift: Length)
+  | asked_too_low(lift: Length, over: Obstacle?)
   | sways_into_landing
   | tick_too_long(period: F64)
   | too_wild
@@ -105,6 +109,12 @@ fn Refusal.reason(self, job: Job) -> Text {
       "clearing {over?.title() else "the floor"} takes a lift of at least {meters(needed)}, "
         + "but the cable is {meters(job.site.cable)} long "
         + "and --shortest-cable is {meters(job.shortest_cable)}"
+    :asked_too_high(lift) =>
+      "a lift of {meters(lift)} would leave too little of the {meters(job.site.cable)} cable, "
+        + "since --shortest-cable is {meters(job.shortest_cable)}"
+    :asked_too_low(lift, over) =>
+      "a lift of {meters(lift)} is too low to keep the pane and its swing "
+        + "{meters(job.clearance)} above {over?.title() else "the floor"}"
     :sways_into_landing => "the leftover sway would knock a corner of the pane as it's lowered"
     :tick_too_long(period) =>
       "a swing takes {period.to_fixed(2)} s, and pulses can't be timed against it "
@@ -117,13 +127,15 @@ fn Refusal.reason(self, job: Job) -> Text {
 fn Refusal.advice(self) -> Text? {
   match self {
     :too_close(_) => "Leave more room, or lower --clearance"
+    :asked_too_high(_) => "Lower --lift"
+    :asked_too_low(_, _) => "Raise --lift, or lower --clearance"
     :sways_into_landing => "Raise --clearance"
     :too_wild => "Lower --acceleration or --speed"
     else => none
   }
 }
 
-// Finds a low travel height that's safe.
+// Takes the job's lift if that's safe. If it gives none, finds a low one that is.
 pub fn plan(job: Job) -> Plan {
   // Both moves do this job, with one lift that the hoist can make.
   claim if succeeds {
@@ -145,7 +157,7 @@ pub fn plan(job: Job) -> Plan {
   }
 
   // If the lowest lift is refused, the plan says why, unless that lift was too high for the cable.
-  claim if succeeds { try_lowest called }
+  claim if succeeds and job.lift is none { try_lowest called }
   claim if succeeds {
     every try_lowest(_, _) failed refusal {
       if refusal is :lift_too_high(_, _) {
@@ -158,11 +170,18 @@ pub fn plan(job: Job) -> Plan {
 
   claim if succeeds and try_lowest returned _ { result.lift_reason is :clears_the_way }
 
+  if job.lift is some(lift) and job.site.cable - lift < job.shortest_cable {
+    fail Refusal.asked_too_high(lift)
+  }
+
   if job.site.destination == 0 { fail Refusal.goes_nowhere }
   check_pickup(job.site)
 
+  // This refuses a job that no lift could clear, even if it asks for one.
   site = job.site
   least = next_height(job, site.pickup_height(), still_sweep(site, site.destination))
+  if job.lift is some(lift) { return try_asked(job, lift).into_plan(:asked_for) }
+
   var lift_reason = LiftReason.clears_the_way
   found = try_lowest(job, least) catch refusal {
     // If the cable was only too short, the lift that fits it is still there to clear the way.
@@ -173,13 +192,41 @@ pub fn plan(job: Job) -> Plan {
     try_higher(job, least) else fail refusal
   }
 
-  Candidate { timed, ordinary, trials, sweep } = take found
-  ordinary_strike = forecast.first_strike(ordinary)
-  Plan { timed, ordinary, trials, sweep, ordinary_strike, lift_reason }
+  found.into_plan(lift_reason)
 }
 
 // Both moves at one height and what they would do, whether or not that's safe.
 data Candidate { timed: Move, ordinary: Move, trials: List<Trial>, sweep: Sweep }
+
+fn Candidate.into_plan(take self, take lift_reason: LiftReason) -> Plan {
+  Candidate { timed, ordinary, trials, sweep } = take self
+  ordinary_strike = forecast.first_strike(ordinary)
+  Plan { timed, ordinary, trials, sweep, ordinary_strike, lift_reason }
+}
+
+fn try_asked(job: Job, lift: Length) -> Candidate {
+  site = job.site
+  height = site.pickup_height() + lift
+
+  // This comes before any simulation, since there's no lowering from below where the pane ends.
+  check_way(job, lift, Sweep { ..still_sweep(site, site.destination), bottom: height })
+  made = try_height(job, height)
+  check_way(job, lift, made.sweep)
+  check_landings(job, made.trials)
+  made
+}
+
+fn check_way(job: Job, lift: Length, sweep: Sweep) {
+  if sweep.missing_height(job.site.obstacles, job.clearance) is none { return }
+
+  over = first_to_clear(job, sweep)
+  if over is some(obstacle)
+      and job.site.cable_at(obstacle.height + job.clearance) < job.shortest_cable {
+    fail Refusal.too_close(obstacle)  // It's too tall for any lift.
+  }
+
+  fail Refusal.asked_too_low(lift: lift, over: over)
+}
 
 // The height sets the swing's period, which sets the pulses, which set the swing. So this raises it
 // from `least` a step at a time, until nothing is in the way.
@@ -339,8 +386,20 @@ fn check_pickup(site: Site) {
   }
 }
 
+// What a sweep that isn't clear has to go over first: the tallest thing on the route, or else the
+// lowest that only the swing came near. None is the floor.
+fn first_to_clear(job: Job, sweep: Sweep) -> Obstacle? {
+  Job { site, clearance, .. } = job
+  route = Sweep { ..still_sweep(site, site.destination), bottom: sweep.bottom }
+  if route.missing_height(site.obstacles, clearance) is none {
+    sweep.lowest_in_the_way(site.obstacles, clearance)
+  } else {
+    route.tallest_near(site.obstacles, clearance)
+  }
+}
+
 // The height to try after one whose `sweep` wasn't clear. The pane will swing differently up there,
-// so this only goes over what's on the way, or else over the lowest thing that the swing came near.
+// so this only goes over one thing.
 fn next_height(job: Job, height: Meters, sweep: Sweep) -> Meters {
   claim if succeeds and not keeps_clear(sweep, job.site.obstacles, job.clearance) {
     result > height
@@ -350,16 +409,11 @@ fn next_height(job: Job, height: Meters, sweep: Sweep) -> Meters {
   claim if succeeds { job.site.cable_at(result) >= job.shortest_cable }
 
   Job { site, clearance, .. } = job
-  route = Sweep { ..still_sweep(site, site.destination), bottom: sweep.bottom }
-  over = if route.missing_height(site.obstacles, clearance) is none {
-    sweep.lowest_in_the_way(site.obstacles, clearance)
-  } else {
-    route.tallest_near(site.obstacles, clearance)
-  }
-
+  over = first_to_clear(job, sweep)
   raised = height + sweep.rise_over(over, clearance)
   if site.cable_at(raised) >= job.shortest_cable { return raised }
 
+  route = still_sweep(site, site.destination)
   if over is some(obstacle) and route.tallest_near([obstacle], 0) is none {
     fail Refusal.too_close(obstacle)
   }

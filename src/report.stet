@@ -75,10 +75,11 @@ fn timing(plan: Plan) -> Text {
     """
 }
 
-// The sentences under the route. Only a lift that's higher than the way needs is remarked on.
+// The sentences under the route. A lift that just clears the way isn't remarked on.
 fn remarks(plan: Plan) -> Text {
   pulses = "{timing(plan)}\nAny pulses that overlap add up."
   match plan.lift_reason {
+    :asked_for => "{pulses}\nThe lift is the one that you asked for."
     :clears_the_way => pulses
     :higher_than_needed(reason) =>
       "{pulses}\nThe lift is higher than the way needs. With the lowest lift, {reason}."

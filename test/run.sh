@@ -26,4 +26,5 @@ expect_text err 'clearing the tower'
 
 expect_exit 0 "$PROGRAM" --help
 expect_text out usage
+expect_text out '--lift METERS'
 expect_text out 'a share of the cable during the traverse'

@@ -23,6 +23,7 @@ table commentary(version: Version, phase: Phase) -> Str {
 fn explain_lift(plan: Plan) -> Text {
   lift = "First a lift of {meters(plan.timed.lift())}"
   match plan.lift_reason {
+    :asked_for => "{lift}, as you asked."
     :clears_the_way => "{lift}, to clear all that's on the way."
     :higher_than_needed(_) => "{lift}, which is higher than the way needs because of the swing."
   }

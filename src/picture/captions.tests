@@ -44,6 +44,15 @@ test "under both cranes, the first caption says that a lift beside a wall is for
     == "First a lift of 5.5 m, which is higher than the way needs because of the swing."
 }
 
+test "under all three cranes, the first caption gives the lift that was asked for" {
+  var job = planner.Job { ..yard, lift: 4 }
+  job.site.obstacles.push(Obstacle { left: -2, right: 2, height: 1.2 })
+  plan = planner.plan(job)
+  footage = Footage(plan, attempt_at(job, late))
+  expect script(plan, footage.shots[each(0, 1, 2)], footage.reel)[0].words
+    == "First a lift of 4 m, as you asked."
+}
+
 test "an attempt's captions give the swing before and after each pulse, and then the last line" {
   attempt = attempt_at(yard, late)
   reel = Footage(planner.plan(yard), attempt).reel
