@@ -506,3 +506,67 @@ test "the plan and the picture both speak of a higher lift just when a wall has 
   expect picture.count("higher than the way needs") == if is_raised { 2 } else { 0 }
   expect picture.contains("to clear all that") != is_raised
 }
+
+test "moving the van doesn't change a plan whose lift was asked for" {
+  var job = Job { ..yard, lift: 4 }
+  before = plan(job)
+  job.site.obstacles[0] = each(Obstacle { ..van, left: 2 }, Obstacle { ..van, height: 3.5 })
+  expect plan(job).timed.run == before.timed.run and plan(job).trials == before.trials
+}
+
+test "a lift that's asked for isn't raised, even if a higher one would be safe" {
+  var job = Job { ..yard, split: :in_two }
+  job.site.obstacles = [Obstacle { ..wall, left: 11.21 }]
+  expect plan(job) succeeds
+  expect plan(Job { ..job, lift: 1 }) fails :too_close(Obstacle { name: "wall", .. })
+
+  job = Job { ..yard, split: :in_two, cable_error: 30, clearance: 0.01 }
+  expect plan(job) succeeds
+  expect plan(Job { ..job, lift: 2.7 }) fails :sways_into_landing
+}
+
+test "a job that no lift could clear is refused as it is without one" {
+  var job = Job { ..yard, lift: 4 }
+  job.site.obstacles[0].height = 9
+  expect plan(job) fails :lift_too_high(9.2, _)
+}
+
+test "asking for the lift that would be picked gives the same moves" (sketch: Sketch) {
+  set_time_limit(120s)
+  job = sketch.job()
+  picked = plan(job)
+  expect plan(Job { ..job, lift: picked.timed.lift() })
+    == Plan { ..picked, lift_reason: :asked_for }
+}
+
+type Millimeters = Int where 10 <= it <= 11_000
+
+test "any lift is made, told and safe, or else it really is too high or too low" (
+  sketch: Sketch,
+  millimeters: Millimeters,
+) {
+  set_time_limit(120s)
+  lift = Meters.units(millimeters)
+  job = Job { ..sketch.job(), lift }
+  height = job.site.pickup_height() + lift
+  made = plan(job) catch refusal {
+    // No corner of these panes dips by more than a quarter of the pane's width.
+    tallest: Meters = job.site.obstacles.map(each => each.height).max() else 0
+    match refusal {
+      :asked_too_high(_) => expect job.site.cable - lift < 0.5
+      :asked_too_low(_, _) => expect 4 * (height - tallest - job.clearance) < job.site.pane.width
+      else => panic("{refusal.explain(job)}")
+    }
+
+    return
+  }
+
+  expect made.timed.travel_height == height and made.ordinary.travel_height == height
+  for extra in extra_cables(job, made) {
+    expect_timed_gap(job, made.timed, extra)
+    expect_ordinary_gap(job, made.ordinary, extra, job.site.obstacles)
+  }
+
+  expect report.describe(made).contains("with the pane {meters(height)} above the floor")
+  expect page.draw(made).count("First a lift of {meters(lift)}, as you asked.") == 2
+}
