@@ -15,6 +15,12 @@ test "pulses that overlap make a staircase" {
     == [0.0, 1.0, 3.0, 4.0, 3.0, 1.0, 0.0, -1.0, -3.0, -4.0, -3.0, -1.0, 0.0]
 }
 
+test "an attempt's lever is shown as the drive gave it, and not as it was written" {
+  // It reaches the speed limit after 2.5 s, and has stopped 2.5 s into its brake.
+  move = attempt_at(yard, "push 50% at 0 for 4\nbrake 50% at 10 for 4").move
+  expect lever_changes(move).map(change => change.seconds) == [0.0, 3.76, 6.26, 13.76, 16.26]
+}
+
 test "thinning a wave keeps its peaks and its order" {
   move = planner.plan(yard).ordinary
   frames = record(move, move.watched_until())
