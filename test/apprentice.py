@@ -5,6 +5,7 @@ import math
 import re
 from concurrent.futures import ProcessPoolExecutor
 from contextlib import chdir
+from dataclasses import replace
 from fractions import Fraction
 from itertools import groupby
 from tempfile import TemporaryDirectory
@@ -13,7 +14,7 @@ from xml.etree import ElementTree
 from crane import FLOOR, STEP, Command, Job, Obstacle
 from crane import expect_near, first_within, outlines, read_commands, replay
 from picture import Move, check_picture
-from replay import check_last_line, check_title, figures, read_percents
+from replay import check_asked_lift, check_last_line, check_title, figures, read_percents
 from viewer import of_class, shapes, words
 
 TRIAL = re.compile(r"^(\S+ \S+) +(\S+) m +(\S+) cm +(\S+) cm +(\S+) cm$", re.M)
@@ -136,6 +137,9 @@ def check(job, written):
     page = ElementTree.parse("a.svg").getroot()
     check_picture(job, page, moves, [trial[0] for trial in trials])
     check_captions(page, commands, swings, verdict)
+    if job.lift:
+        check_asked_lift(job, planned[0], page, commands[0].amount, cards=3)
+
     return verdict
 
 
@@ -171,6 +175,13 @@ def main():
             Job(4, 2, 1, 0.05, 2, 0.8, 500, clearance=0.05),
             "push 100% at 0 for 2; brake 100% at 2 for 2",
             "hits the floor",
+        ),
+        # It's carried higher than the van needs, on a cable that swings faster.
+        (
+            replace(yard, lift=4.5),
+            "push 100% at 0 for 0.62; push 100% at 1.58 for 0.62; "
+            "brake 100% at 10.08 for 0.62; brake 100% at 11.66 for 2",
+            "hits nothing",
         ),
     ]
     with ProcessPoolExecutor(4) as pool:

@@ -40,12 +40,13 @@ class Job:
     cable_error: int = 10
     clearance: float = 0.2
     shortest_cable: float = 0.5
+    lift: float = None
 
     def run(self, attempt=None):
         """Saves a.svg and returns the printed plan, or returns None if the job is refused."""
         arguments = ["--pane", f"{self.width}x{self.height}", "-o", "a.svg"]
         for name, value in vars(self).items():
-            if name not in ("width", "height", "obstacles"):
+            if name not in ("width", "height", "obstacles") and value is not None:
                 arguments += ["--" + name.replace("_", "-"), str(value)]
         for each in self.obstacles:
             arguments += ["--obstacle", f"{each.left},{each.right},{each.height},{each.name}"]

@@ -134,15 +134,29 @@ def read_percents(job, trials):
     return percents
 
 
+def lift_captions(page):
+    shown = words(of_class("large", shapes(page, 0)))
+    return [text for text in shown if text.startswith("First a lift")]
+
+
+def check_asked_lift(job, opening, page, lift, cards):
+    assert lift == job.lift
+    assert opening.endswith("add up.\nThe lift is the one that you asked for."), opening
+    assert lift_captions(page) == [f"First a lift of {job.lift:g} m, as you asked."] * cards
+
+
 def check_reason_for_lift(job, opening, page, lift):
-    """It's said to be higher than the way needs just if it's lower once the wall is gone."""
+    """Unless it was asked for, it's said to be higher than the way needs just if it's lower once the
+    wall is gone."""
+    if job.lift:
+        check_asked_lift(job, opening, page, lift, cards=2)
+        return
+
     in_the_open = replace(job, obstacles=[each for each in job.obstacles if each.name != "wall"])
     is_raised = lift > read_commands(job, in_the_open.run().split("\n\n")[1])[0].amount
     remark = opening.partition("add up.")[2]
     assert "of the wall at" in remark if is_raised else remark == "", opening
-    shown = words(of_class("large", shapes(page, 0)))
-    captions = [text for text in shown if text.startswith("First a lift")]
-    assert ["higher than the way needs" in text for text in captions] == [is_raised] * 2
+    assert ["higher than the way needs" in text for text in lift_captions(page)] == [is_raised] * 2
 
 
 def check(job):
@@ -201,6 +215,17 @@ def beside_the_nearest_wall(job):
     return with_wall(accepted)
 
 
+def with_the_lowest_lift(job):
+    """Asks for a lift that's as low as the program will have it."""
+    refused, accepted = 10, round((job.cable - job.shortest_cable) * 1000)
+    while accepted - refused > 1:
+        middle = (refused + accepted) // 2
+        is_planned = replace(job, lift=middle / 1000).run()
+        refused, accepted = (refused, middle) if is_planned else (middle, accepted)
+
+    return replace(job, lift=accepted / 1000)
+
+
 def check_all(jobs):
     """Checks the jobs side by side, each in a folder of its own, and returns their plans."""
     with ProcessPoolExecutor(4) as pool:
@@ -231,6 +256,10 @@ def main():
             Job(7, 1, 2, -5, 1.2, 1, 100, [dock], pulses=2, hoist_speed=2)
         ),
         "long tick": Job(6, 2, 1.5, -8, 1, 0.8, 700, pulses=2),
+        "highest lift": Job(6, 2, 1.5, 10, 1, 0.8, 20, [van, wall], lift=5.5),
+        "lowest lift to a roof": with_the_lowest_lift(
+            Job(12, 3, 2, -30, 1.5, 0.4, 50, [truck, roof], pulses=2)
+        ),
     })
 
     assert len(TRIAL.findall(plans["long haul"])) == 7
