@@ -146,6 +146,15 @@ pub fn plan(job: Job) -> Plan {
   claim if succeeds { is_above_both_ends(job, result.timed.travel_height) }
   claim if succeeds { job.site.cable - result.timed.lift() >= job.shortest_cable }
 
+  // A lift that's asked for is the one that's made, and no other is said to have been asked for.
+  claim if succeeds and job.lift is some(lift) { result.timed.lift() == lift }
+  claim if succeeds { (result.lift_reason is :asked_for) == (job.lift is not none) }
+
+  // One that would leave too little cable is refused for that, whatever else is wrong.
+  claim if job.lift is some(lift) and job.site.cable - lift < job.shortest_cable {
+    fails :asked_too_high(_)
+  }
+
   // What's predicted is predicted of these very moves, and it's safe on every cable.
   claim if succeeds {
     tries_each_cable(result.trials, result.timed, result.ordinary, job.cable_error)
@@ -205,6 +214,9 @@ fn Candidate.into_plan(take self, take lift_reason: LiftReason) -> Plan {
 }
 
 fn try_asked(job: Job, lift: Length) -> Candidate {
+  claim if succeeds { result.timed.lift() == lift }
+  claim if succeeds and job.site.cable - lift >= job.shortest_cable { is_acceptable(job, result) }
+
   site = job.site
   height = site.pickup_height() + lift
 
@@ -217,6 +229,8 @@ fn try_asked(job: Job, lift: Length) -> Candidate {
 }
 
 fn check_way(job: Job, lift: Length, sweep: Sweep) {
+  claim succeeds == keeps_clear(sweep, job.site.obstacles, job.clearance)
+
   if sweep.missing_height(job.site.obstacles, job.clearance) is none { return }
 
   over = first_to_clear(job, sweep)
