@@ -68,3 +68,71 @@ The rules allow these, or README.md or NOTES.md names the gap, but each could hu
    2x1.5 --to 10 --acceleration 1 --lift 3 --obstacle 11.9,16,0.382,curb`. The ordinary move "hits
    nothing". An attempt with the same commands, `push 100% at 0 for 1` and `brake 100% at 10 for 1`,
    "hits the curb". The graze is 0.9 mm deep.
+
+## 2027-01-08, a second review, at c9434d0
+
+One more bug was found, and it's small. The code hasn't changed, so the one above is still open.
+
+### What was tried
+- 1,200 random attempts of up to 12 pulses, on odd ticks, of which 573 got a plan. A model in exact
+  fractions agreed about their rows, the time held back and the stopping place, and a pendulum model
+  about each push's and brake's "swing after". The 230 refusals for a trolley that never moves or
+  never stops, or for a pulse of no ticks, were right.
+- Those jobs, which have no `--lift`, print and draw byte for byte as they did before the ticket.
+- 1,500 yards, each also mirrored, with its obstacles given twice in another order, and with each
+  cut in two. No figure or kind of refusal changed. None of the 542 refused yards got a plan from a
+  `--lift`, tried every 5 cm.
+- 1,948 plans at 10% error, each replayed on 201 cables. None swayed over 2.5 mm more than the worst
+  that's listed. While a caption said "The swings have canceled", the pane swayed under 2 cm.
+- Five pictures in Chromium, each stopped partway through, and repeated or mistyped options.
+- slow/largest_attempt.sh passed in 69 s. The slowest job found was a refusal, which took 86 s on a
+  busy machine: `--cable 6 --pane 2x1.5 --to 990 --speed 0.28 --tick 1 --obstacle 990.5,993,1,van`.
+
+### Bug: the ordinary move's first hit can be missed, and told a swing late
+
+    printf 'push 100%% at 0 for 1\nbrake 100%% at 12 for 1\n' |
+      tmp/main --cable 6 --pane 2x1.5 --to 12 --acceleration 1 --lift 4 \
+        --obstacle 13.35,17,3.2,van --attempt - -o tmp/a.svg
+
+The attempt has the ordinary move's commands, tick for tick. But the plan ends:
+
+    The timed move hits nothing. The ordinary move hits the van at 13.35 m after 22.13 s.
+    The attempt stops at the destination, and hits the van at 13.35 m after 19.55 s.
+
+Between those times, the picture shows two panes that move alike, one whole and one cracked.
+
+**The right answer** is 19.55 s for both. NOTES.md says that the ordinary move's first hit is
+reported, and README.md only excuses "a graze of less than about a millimeter". In a separate model
+with steps of 0.5 ms, the pane strikes the van's corner at 19.541 s, and goes 5.7 mm into it. So this
+goes beyond question 7 above, whose graze README.md allows.
+
+The deepest miss found was 10.6 mm. `--cable 6 --pane 2x1.5 --to 12 --speed 2 --acceleration 1
+--hoist-speed 2 --lift 3 --obstacle 13.34,17,0.78,crate` says 13.53 s, and should say 10.65 s.
+
+It's rare: 3 of 2,500 jobs with a van just past the destination had a late time. Where the ordinary
+move was said to hit nothing at all, the deepest graze found was 1.3 mm.
+
+### For the owner to decide
+These go on from the list above.
+
+8. **Should a pane be able to stand on two bearers?** `--cable 6 --pane 2x1.5 --to 10 --obstacle
+   9.2,9.4,0.1,bearer --obstacle 10.6,10.8,0.1,bearer` is refused with "Leave more room, or lower
+   --clearance", since only what's under the pane's middle holds it. At the pickup, such a pair gets
+   "the pane would start inside the bearer". Neither message suggests giving them as one obstacle.
+9. **Should a short move have captions of its own?** In `--cable 12 --pane 2x1.5 --to 2`, the timed
+   pushes and brakes take turns. "The brakes are timed in the same way…" is shown from 2.34 s to
+   10.72 s, so it's the caption for two of the three pushes, while the lever is at "push".
+10. **Should the scene follow the crane on a long move?** With `--cable 6 --pane 2x1.5 --to 300
+    --acceleration 1 --lift 3`, the pane is 4 pixels wide, and 95.6 cm of sway is 2 pixels. Only the
+    charts show the swing.
+11. **Should an attempt's row of one tick take over the caption?** Take `--cable 6 --pane 2x1.5 --to
+    10`, with `push 100% at 0 for 2` and `brake 100% at 10 for 2`. The last tick before top speed is
+    a row of its own. So for nearly 9 s, the caption is "Your push at 1.62 s takes the swing from
+    72.5 cm to 73.0 cm each way", though the apprentice's one push started all 73 cm.
+
+Two of the earlier questions have more to them:
+- Question 4: an obstacle that's wholly inside another can change the lift. `--cable 3 --pane 4x1
+  --to 6 --pulses 2 --obstacle 8.23,8.43,1.8` lifts 2.402 m, and 1.502 m once `--obstacle
+  8.23,8.43,0.9` is added.
+- Question 6: `--obstacle 3,6,1,van,7,8,3,hut` is read as one van, so the pane is carried at 1.28 m
+  through the place of a hut that's 3 m high.
