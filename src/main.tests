@@ -258,3 +258,26 @@ test "a job that's refused is refused in the same words with an attempt" with sc
     expect run_command("{yard} --shortest-cable 4 --attempt -", input: late) == refused
   })
 }
+
+test "the picture isn't saved over the attempt, whatever else is wrong" with scenarios {
+  out = each("mine.txt", "./mine.txt", "/here/mine.txt")
+  (written, options) = each((late, hop), ("brake hard", hop), (late, "{hop} --lift 9"))
+  with_tool(() => {
+    write_file("mine.txt", written)
+    expect run_command("{options} --attempt mine.txt -o {out}") == CommandResult {
+      exit_code: 2,
+      stderr: "glassmove: --out and --attempt name the same file, "
+        + "so the picture would replace the timings\n",
+    }
+
+    expect read_file("mine.txt") == written
+  })
+}
+
+test "a dash isn't the same file as anything" with scenarios {
+  options = each("--attempt - -o -", "--attempt ./- -o -", "--attempt - -o ./-")
+  with_tool(() => {
+    write_file("-", late)
+    expect run_command("{hop} {options}", input: late).exit_code == 0
+  })
+}

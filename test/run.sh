@@ -28,3 +28,23 @@ expect_exit 0 "$PROGRAM" --help
 expect_text out usage
 expect_text out '--lift METERS'
 expect_text out 'a share of the cable during the traverse'
+
+# No link leads the picture onto the attempt's file.
+printf 'push 100%% at 0 for 1\nbrake 100%% at 1 for 1\n' > mine.txt
+cp mine.txt copy.txt
+mkdir folder
+ln mine.txt hard.txt
+ln -s mine.txt soft.txt
+ln -s .. folder/up
+set -- "$PROGRAM" --cable 2 --pane 1x1 --to 1
+for other in hard.txt soft.txt folder/../mine.txt folder/up/soft.txt; do
+  expect_exit 2 "$@" --attempt mine.txt -o "$other"
+  expect_text err --attempt
+  expect_exit 2 "$@" --attempt "$other" -o mine.txt
+  expect_text err --attempt
+  cmp "$other" copy.txt
+done
+
+# A place that can't be saved to isn't that file, and nor is a copy.
+expect_exit 3 "$@" --attempt mine.txt -o mine.txt/a.svg
+expect_exit 0 "$@" --attempt mine.txt -o copy.txt
