@@ -113,9 +113,23 @@ fn main() -> u8 {
   }
 
   claim before io.save_or_print(_, _) { page.draw returned _ }
-  claim never uses files except [io.save_or_print, io.reader_or_stdin, io.Reader.read_all]
+  claim never uses files except [
+    io.save_or_print,
+    io.is_same_file,
+    io.reader_or_stdin,
+    io.Reader.read_all,
+  ]
   claim before planner.plan(planned) {
     any cli.read<Options>(_, _, _, _, _) returned given { asks_for(given, planned) }
+  }
+
+  // Nothing is saved to a file unless the system has said that it isn't the attempt's.
+  claim before io.save_or_print(out, _) {
+    every cli.read<Options>(_, _, _, _, _) returned given {
+      if out is some(saved) and given.attempt is some(file) and file.path() is some(written) {
+        last io.is_same_file(written, saved) returned false
+      }
+    }
   }
 
   options = cli.read<Options>("glassmove") catch e { return cli.report(e) }
