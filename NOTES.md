@@ -27,6 +27,7 @@
     that's printed or drawn shows a trace of it.
 12. The plan and the picture give the lift that the moves really make.
 13. An attempt's card shows the lever as the drive gave it, and not as it was written.
+14. The picture never replaces the file that `--attempt` names.
 
 ## Other rules
 - The pane starts on the tallest thing under its middle. It ends hanging `--clearance` above what's
@@ -107,6 +108,9 @@
   the destination.
 - The exit code is 2 for a file that can't be read, too few or too many pulses, a bad line, or a pulse
   that rounds to no ticks. The last two name the line. The file is read before the job is planned.
+- The exit code is also 2 if `-o` names that file, by any spelling or link. That's told before
+  anything in the file is. A `-` for either is never the same file. If the system can't say whether
+  they're one file, the picture counts as one that can't be saved.
 - The exit code is 1 if the job is refused without it, or if the attempt never moves, is still moving
   after its last pulse, goes over 1000 m, would slacken a listed cable or swing up to the rail on one,
   or would take over an hour to show. No failure prints a plan or saves anything.

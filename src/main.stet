@@ -87,6 +87,12 @@ fn read_attempt(options: Options) -> List<Pulse>? {
   timings.read(io.reader_or_stdin(file.path()).read_all(), options.tick)
 }
 
+fn would_replace_attempt(options: Options) -> Bool {
+  file = options.attempt else return false
+  (some(written), some(saved)) = (file.path(), options.out.path()) else return false
+  io.is_same_file(written, saved)
+}
+
 fn main() -> u8 {
   // The picture and the text both show the one plan, just as the planner returned it. A job that's
   // refused gets neither.
@@ -133,6 +139,21 @@ fn main() -> u8 {
   }
 
   options = cli.read<Options>("glassmove") catch e { return cli.report(e) }
+
+  // Files that can't be told apart only stop the save, so that any other mistake is told first.
+  var unsafe_to_save: io.Error? = none
+  is_one_file = would_replace_attempt(options) catch e {
+    unsafe_to_save = e
+    false
+  }
+
+  if is_one_file {
+    return report_error(
+      2,
+      "--out and --attempt name the same file, so the picture would replace the timings",
+    )
+  }
+
   pulses = read_attempt(options) catch e {
     return match e {
       timings.Mistake(mistake) => report_error(2, mistake.explain())
@@ -146,6 +167,7 @@ fn main() -> u8 {
     return report_error(1, refusal.explain())
   }
 
+  if unsafe_to_save is some(e) { return report_error(3, "{e}") }
   picture = page.draw(plan, attempt)
   io.save_or_print(options.out.path(), add => add(picture)) catch e {
     return report_error(3, "{e}")
