@@ -203,6 +203,16 @@ test "a wrong option exits with 2, and is named" with scenarios {
   })
 }
 
+test "a mistyped obstacle exits with 2, and is given the rule for names" with scenarios {
+  wrong = each("3,6,2,5,van", "3,6,2,5", "3,6,1,van,7,8,3,hut")
+  with_tool(() => {
+    outcome = run_command("{bare_floor} --obstacle {wrong}")
+    expect outcome.exit_code == 2 and outcome.stderr.contains("--obstacle")
+    expect outcome.stderr.contains("NAME can't have a comma, or be only digits and points")
+    expect outcome.stdout == "" and read_file("a.svg") is none
+  })
+}
+
 test "each attempt in test/attempts prints its plan, from a file or from standard input"
     with scenarios {
   (_, file) = each(attempt_plans)
