@@ -10,6 +10,22 @@ test "an obstacle is read with or without a name" {
   expect Obstacle.read(each("", "4,6", "6,4,2", "4,4,2", "4,6,0", "4,6,van", "4,6,2,a\nb")) is none
 }
 
+test "no decimal comma or second obstacle is read as something else" (
+  ends: (Position, Position),
+  height: Length,
+  has_comma: [Bool; 3],
+) {
+  sizes = [min(ends.0, ends.1), max(ends.0, ends.1), height]
+  typed = List.filled_by(3, index => {
+    number = sizes[index].text()
+    if has_comma[index] { number.replace(".", ",") } else { number }
+  })
+
+  written = typed.join(",") + each("", ",", ",van", ", crate 2")
+  expect (Obstacle.read(written) is none) == (has_comma.has(true) or ends.0 == ends.1)
+  expect Obstacle.read("{written},{written}") is none
+}
+
 test "the pane stands on the tallest thing under its middle" {
   site = Site {
     pane: Pane { width: 2, height: 1.5 },
