@@ -1,4 +1,5 @@
 // The pane and what's around it, seen from the side. Heights are measured up from the floor.
+import unicode
 import ./units { Length, Meters, Position }
 
 pub data Pane { width: Length, height: Length }
@@ -75,6 +76,13 @@ pub fn Obstacle.title(self) -> Text {
 fn read_length(text: Str) -> Length? { Length.of(try Meters.read(text.trim())) }
 fn read_position(text: Str) -> Position? { Position.of(try Meters.read(text.trim())) }
 
+// A comma or a bare number is what's left over from a decimal comma, or from a second obstacle.
+fn is_name(text: Str) -> Bool {
+  bare = unicode.trim(text)
+  is_number = not bare.is_empty() and bare.chars.all(char => char is '0'..='9' | '.')
+  not is_number and not text.chars.any(char => char == ',' or char.is_unsafe_to_print())
+}
+
 pub Pane is Shown {
   fn text(self) -> Text { "{@width}x{@height}" }
 }
@@ -93,7 +101,7 @@ pub Obstacle is Shown {
 }
 
 pub Obstacle is FromText {
-  misfit = "has to be LEFT,RIGHT,HEIGHT[,NAME], such as 4,6.5,2,van, with LEFT below RIGHT and all within 1000 meters"
+  misfit = "has to be LEFT,RIGHT,HEIGHT[,NAME], such as 4,6.5,2,van, with LEFT below RIGHT and all within 1000 meters. NAME can't have a comma, or be only digits and points"
 
   fn read(text: Str) -> Obstacle? {
     parts = text.split(',').list()
@@ -101,7 +109,7 @@ pub Obstacle is FromText {
     left = try read_position(parts[0])
     right = try read_position(parts[1])
     name = parts[3..].join(",")
-    if left >= right or name.chars.any(char => char.is_unsafe_to_print()) { return none }
+    if left >= right or not is_name(name) { return none }
     Obstacle { left, right, height: try read_length(parts[2]), name: name.trim() }
   }
 }

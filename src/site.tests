@@ -5,9 +5,15 @@ test "a pane is read as a width and a height" {
 
 test "an obstacle is read with or without a name" {
   expect Obstacle.read("-1,2.5,1") == Obstacle { left: -1, right: 2.5, height: 1 }
-  expect Obstacle.read("4, 6, 2, van, red")
-    == Obstacle { left: 4, right: 6, height: 2, name: "van, red" }
+  expect Obstacle.read("4, 6, 2, red van ")
+    == Obstacle { left: 4, right: 6, height: 2, name: "red van" }
   expect Obstacle.read(each("", "4,6", "6,4,2", "4,4,2", "4,6,0", "4,6,van", "4,6,2,a\nb")) is none
+}
+
+test "a name can't have a comma, or be only digits and points" {
+  expect Obstacle.read("4,6,2,{each("van, red", "van,", ",", "5", " 2.5 ", ".", "1.2.3")}") is none
+  name = each("", " ", "crate 2", "2 5", "-5", "4x4", "no. 2")
+  expect Obstacle.read("4,6,2,{name}")?.name == name.trim()
 }
 
 test "no decimal comma or second obstacle is read as something else" (
