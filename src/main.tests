@@ -100,6 +100,12 @@ const raised_jobs: List<(Text, Text)> = [
     "--cable 6 --pane 2x1.5 --to 10 --pulses 2 --obstacle 11.21,12,7,wall",
     "the pane or its swing would come within 0.2 m of the wall at 11.21 m",
   ),
+  // Over this wall, the cable would go slack. But that's far above the lift that's made.
+  (
+    "--cable 6 --pane 2x1.5 --to 8 --speed 2 --acceleration 2 --pulses 2 --tick 500 "
+      + "--obstacle 9.4,11,5,wall",
+    "the pane or its swing would come within 0.2 m of the wall at 9.4 m",
+  ),
   (
     "--cable 6 --pane 2x1.5 --to 10 --pulses 2 --cable-error 30 --clearance 0.01",
     "the leftover sway would knock a corner of the pane as it's lowered",
@@ -178,6 +184,28 @@ test "a lift that's too low is refused, and what's in the way is named" with sce
     }
 
     expect read_file("a.svg") is none
+  })
+}
+
+// Each has the place of the wall that's to blame.
+const too_near_a_wall: List<(Text, Text)> = [
+  // The tick is only too long up over the wall.
+  ("--pulses 2 --tick 1000 --obstacle 11.21,12,5,wall", "11.21"),
+  ("--pulses 2 --tick 1000 --obstacle 11.1,12,5,wall", "11.1"),
+  // No higher lift would help, whatever else this one is too low for.
+  ("--obstacle 11.1,12,3,wall --lift 2", "11.1"),
+  ("--obstacle 11.1,12,3,wall --lift 3.2", "11.1"),
+  ("--obstacle 11.199,12,1,wall --obstacle 3,6,2.5,van --lift 2", "11.199"),
+]
+
+test "a job that has no room beside a wall is refused for that wall" with scenarios {
+  (options, place) = each(too_near_a_wall)
+  with_tool(() => {
+    expect run_command("{bare_floor} {options}") == CommandResult {
+      exit_code: 1,
+      stderr: "glassmove: the pane or its swing would come within 0.2 m of the wall at {place} m. "
+        + "Leave more room, or lower --clearance\n",
+    }
   })
 }
 
