@@ -570,3 +570,44 @@ test "any lift is made, told and safe, or else it really is too high or too low"
   expect report.describe(made).contains("with the pane {meters(height)} above the floor")
   expect page.draw(made).count("First a lift of {meters(lift)}, as you asked.") == 2
 }
+
+// The lift, or none if the job is refused, and what's said about that.
+fn lift_and_words(job: Job) -> (Meters?, Text) {
+  made = plan(job) catch refusal { return (none, refusal.explain(job)) }
+  (made.timed.lift(), "{made.lift_reason}")
+}
+
+test "what's said beside a wall doesn't depend on what would go wrong up over it" (
+  sketch: Sketch,
+  step: Step,
+  is_too_near: Bool,
+) {
+  set_time_limit(120s)
+
+  // The tick is too long for a swing in the top meter, and short enough for one halfway up.
+  var job = Sketch { ..sketch, platforms: (none, none), block: none }.job()
+  job.site.pane = Pane { width: 1, height: 1 }
+  job.motors.tick_ms = 700 + 20 * sketch.tick
+  var tall = sketch.wall_for(job, twentieths(job, 1 + step))
+  if is_too_near {
+    tall = sketch.obstacle(job.site.destination.abs() + 0.5 + job.clearance, 30, 20)
+  }
+
+  job.site.obstacles = [tall]
+  beside_tall = lift_and_words(job)
+  job.site.obstacles[0].height = job.site.cable - 0.8 - job.clearance
+  expect lift_and_words(job) == beside_tall
+}
+
+test "a lift isn't called too low if a still pane has no room to land" (
+  sketch: Sketch,
+  rise: Step,
+  lift: Step,
+) {
+  set_time_limit(120s)
+  var job = Job { ..sketch.job(), lift: Meters.units(200 * lift) }
+  room = job.site.destination.abs() + job.site.pane.width.div(2, :ceiling) + job.clearance
+  beside = sketch.obstacle(room - 0.001, 30, job.site.landing_height() + Meters.units(250 * rise))
+  job.site.obstacles.push(beside)
+  expect lift_and_words(job) == (none, Refusal.too_close(beside).explain(job))
+}
