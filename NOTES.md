@@ -1,9 +1,7 @@
 # Notes
 
 ## Open questions
-- **What should become of a `--lift` that's too low for something on the way?** The ticket only
-  refuses one that's too high. But carrying the pane that low would break rule 3, and raising it
-  would break rule 11. So the job is refused, and the message names what's in the way.
+None.
 
 ## Rules that must always hold
 1. The trolley never goes faster, or speeds up or brakes harder, than the limits I gave, whatever an
@@ -28,6 +26,7 @@
 12. The plan and the picture give the lift that the moves really make.
 13. An attempt's card shows the lever as the drive gave it, and not as it was written.
 14. The picture never replaces the file that `--attempt` names.
+15. A `--lift` that's too low for something on the way is refused, and I'm told what's in the way.
 
 ## Other rules
 - The pane starts on the tallest thing under its middle. It ends hanging `--clearance` above what's
@@ -85,6 +84,9 @@
   it's too low unless the lowest dip of a corner, anywhere in either move's traverse, is
   `--clearance` above the floor and all that's on the way. Over a bare floor, a lift of just
   `--clearance` is too low.
+- It's never called too low if even a still pane would be lowered within `--clearance` of something
+  that's taller than where it lands. The refusal names the tallest such thing instead, and advises
+  "Leave more room, or lower --clearance".
 - The plan and the first caption under each crane say that it was asked for. They never say that it's
   higher than the way needs.
 

@@ -239,6 +239,7 @@ fn check_way(job: Job, lift: Length, sweep: Sweep) {
     fail Refusal.too_close(obstacle)  // It's too tall for any lift.
   }
 
+  if beside_the_landing(job) is some(obstacle) { fail Refusal.too_close(obstacle) }
   fail Refusal.asked_too_low(lift: lift, over: over)
 }
 
@@ -398,6 +399,20 @@ fn check_pickup(site: Site) {
       and tallest.height > standing.bottom {
     fail Refusal.starts_inside(tallest)
   }
+}
+
+// The tallest thing that even a still pane would be lowered too near to, from any height.
+fn beside_the_landing(job: Job) -> Obstacle? {
+  Job { site, clearance, .. } = job
+  half_width = site.pane.width.div(2, :ceiling)
+  lowered = Sweep {
+    left: site.destination - half_width,
+    right: site.destination + half_width,
+    bottom: site.landing_height(),
+  }
+
+  tallest = try lowered.tallest_near(site.obstacles, clearance)
+  if tallest.height > lowered.bottom { tallest } else { none }
 }
 
 // What a sweep that isn't clear has to go over first: the tallest thing on the route, or else the
