@@ -27,6 +27,7 @@ None.
 13. An attempt's card shows the lever as the drive gave it, and not as it was written.
 14. The picture never replaces the file that `--attempt` names.
 15. A `--lift` that's too low for something on the way is refused, and I'm told what's in the way.
+16. What a plan says of the lowest lift is true of a lift that's lower than the one that it makes.
 
 ## Other rules
 - The pane starts on the tallest thing under its middle. It ends hanging `--clearance` above what's
@@ -64,12 +65,18 @@ None.
   higher twentieth of what the hoist can wind in is tried, and the first safe one is taken. If none
   is, the refusal is about the low lift, and a height between the twentieths might still have been
   safe.
+- If the tick, a wild swing or the hour's limit rules out a lift over something that only the swing
+  came near, the refusal names that thing instead. So it does if the lift was over something that
+  even a still pane would be lowered too near to.
 - Whatever the swing comes near is "on the way", even a post behind the pickup. A lift over it needs
   no other reason.
 - If a higher lift is taken in that way, the plan says that it's higher than the way needs, and
   gives the low lift's refusal without its advice. The first caption under each crane says that it's
   because of the swing. But if the low lift was only too high for the cable, the lift is said to
   clear the way.
+- The twentieth that's taken may be below the lift that was refused. The plan then names what a lower
+  lift's swing came too near, and this one passes beside. If there's no such thing, the lift is said
+  to clear the way.
 - Lengths, places and motor limits have up to three decimals, and go up to 1000. A length is at least
   0.01 m.
 - With `-o -`, the picture goes to standard output and the plan to standard error.

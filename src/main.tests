@@ -111,7 +111,7 @@ const raised_jobs: List<(Text, Text)> = [
     "the leftover sway would knock a corner of the pane as it's lowered",
   ),
   (
-    "--cable 1 --pane 6x0.5 --to 5 --shortest-cable 0.1",
+    "--cable 6 --pane 4x1 --to 10 --speed 5 --acceleration 8",
     "the pane would swing up to the rail or slacken its cable",
   ),
   (
@@ -144,6 +144,17 @@ test "a lift that only just fits the cable is still said to clear the way" with 
     expect run_command("{job} --shortest-cable 1.46").stdout.contains("add up.\n\n")
     expect read_file("a.svg") is some(picture)
       and picture.count("First a lift of 4.54 m, to clear all that") == 2
+  })
+}
+
+test "a lift isn't called higher than needed for what only a higher one would do" with scenarios {
+  with_tool(() => {
+    // Raising the lift until it's clear overshoots, to where this wide pane reaches the rail.
+    job = "--cable 1 --pane 6x0.5 --to 5 --shortest-cable 0.1 -o a.svg"
+    expect run_command("{job} --lift 0.6").stderr.contains("up to the rail")
+    expect run_command(job).stdout.contains("add up.\n\n")
+    expect read_file("a.svg") is some(picture)
+      and picture.count("First a lift of 0.585 m, to clear all that") == 2
   })
 }
 

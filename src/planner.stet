@@ -165,14 +165,17 @@ pub fn plan(job: Job) -> Plan {
     starts_clear(job.site) and every trial in result.trials { is_safe(job, trial) }
   }
 
-  // If the lowest lift is refused, the plan says why, unless that lift was too high for the cable.
+  // If the lowest clear lift is refused and a higher one is made, the plan says why, unless the
+  // cable was only too short.
   claim if succeeds and job.lift is none { try_lowest called }
   claim if succeeds {
-    every try_lowest(_, _) failed refusal {
-      if refusal is :lift_too_high(_, _) {
-        result.lift_reason is :clears_the_way
-      } else {
-        result.lift_reason == :higher_than_needed(refusal.reason(job))
+    every try_lowest(_, _) failed dead_end {
+      if dead_end.height < result.timed.travel_height {
+        if dead_end.refusal is :lift_too_high(_, _) {
+          result.lift_reason is :clears_the_way
+        } else {
+          result.lift_reason == :higher_than_needed(dead_end.refusal.reason(job))
+        }
       }
     }
   }
@@ -191,17 +194,50 @@ pub fn plan(job: Job) -> Plan {
   least = next_height(job, site.pickup_height(), still_sweep(site, site.destination))
   if job.lift is some(lift) { return try_asked(job, lift).into_plan(:asked_for) }
 
-  var lift_reason = LiftReason.clears_the_way
-  found = try_lowest(job, least) catch refusal {
-    // If the cable was only too short, the lift that fits it is still there to clear the way.
-    if refusal is not :lift_too_high(_, _) {
-      lift_reason = :higher_than_needed(refusal.reason(job))
-    }
-
-    try_higher(job, least) else fail refusal
+  lowest = try_lowest(job, least) catch dead_end {
+    found = try_higher(job, least) else fail dead_end.blame(job)
+    lift_reason = dead_end.reason_for(job, found)
+    return found.into_plan(lift_reason)
   }
 
-  found.into_plan(lift_reason)
+  lowest.into_plan(:clears_the_way)
+}
+
+// At this height, only the swing came too near to the obstacle.
+data NearMiss { height: Meters, obstacle: Obstacle }
+
+// Where raising the lift gave out, why, and what it had been raised over for the swing's sake.
+data DeadEnd { height: Meters, refusal: Refusal, near_misses: List<NearMiss> }
+
+fn DeadEnd.reason_for(self, job: Job, found: Candidate) -> LiftReason {
+  height = found.timed.travel_height
+  if @height < height {
+    // If the cable was only too short, the lift that fits it is still there to clear the way.
+    if @refusal is :lift_too_high(_, _) { return :clears_the_way }
+    return :higher_than_needed(@refusal.reason(job))
+  }
+
+  // What went wrong further up is no reason, but a thing that this lift passes beside is.
+  beside = @near_misses.last_where(miss => {
+    miss.height < height and found.sweep.rise_over(miss.obstacle, job.clearance) > 0
+  }) else return :clears_the_way
+
+  :higher_than_needed(Refusal.too_close(beside.obstacle).reason(job))
+}
+
+// Why the job is refused. If the move can't be made up over something that there's just too little
+// room beside, that thing is to blame, and not the motors.
+fn DeadEnd.blame(self, job: Job) -> Refusal {
+  if @refusal is not (:tick_too_long(_) | :too_wild | :too_slow) { return @refusal }
+  if @near_misses.last() is some(miss) { return :too_close(miss.obstacle) }
+
+  route = still_sweep(job.site, job.site.destination)
+  if beside_the_landing(job) is some(obstacle)
+      and first_to_clear(job, route)?.height == obstacle.height {
+    return :too_close(obstacle)
+  }
+
+  @refusal
 }
 
 // Both moves at one height and what they would do, whether or not that's safe.
@@ -248,15 +284,25 @@ fn check_way(job: Job, lift: Length, sweep: Sweep) {
 fn try_lowest(job: Job, least: Meters) -> Candidate {
   claim if succeeds and is_in_range(job, least) { is_acceptable(job, result) }
 
-  var made = try_height(job, least)
-  while made.sweep.missing_height(job.site.obstacles, job.clearance) is not none {
-    invariant is_prediction(job, made)
+  var height = least, near_misses = List<NearMiss>()
+  {
+    var made = try_height(job, height)
+    while made.sweep.missing_height(job.site.obstacles, job.clearance) is not none {
+      invariant is_prediction(job, made)
 
-    made = try_height(job, next_height(job, made.timed.travel_height, made.sweep))
+      if beside_the_route(job, made.sweep) is some(obstacle) {
+        near_misses.push(NearMiss { height, obstacle })
+      }
+
+      height = next_height(job, height, made.sweep)
+      made = try_height(job, height)
+    }
+
+    check_landings(job, made.trials)
+    made
+  } catch refusal {
+    fail DeadEnd { height, refusal, near_misses }
   }
-
-  check_landings(job, made.trials)
-  made
 }
 
 // A shorter cable often leaves less sway, so a higher lift may fit where the lowest doesn't.
@@ -425,6 +471,13 @@ fn first_to_clear(job: Job, sweep: Sweep) -> Obstacle? {
   } else {
     route.tallest_near(site.obstacles, clearance)
   }
+}
+
+// What the sweep has to go over first, if a still pane wouldn't come near it.
+fn beside_the_route(job: Job, sweep: Sweep) -> Obstacle? {
+  obstacle = try first_to_clear(job, sweep)
+  route = still_sweep(job.site, job.site.destination)
+  if route.tallest_near([obstacle], job.clearance) is none { obstacle } else { none }
 }
 
 // The height to try after one whose `sweep` wasn't clear. The pane will swing differently up there,

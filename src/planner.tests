@@ -571,6 +571,28 @@ test "any lift is made, told and safe, or else it really is too high or too low"
   expect page.draw(made).count("First a lift of {meters(lift)}, as you asked.") == 2
 }
 
+test "a post that can be lifted over isn't blamed for what else goes wrong" {
+  var job = Job { ..yard, split: :in_two, cable_error: 30, clearance: 0.01 }
+  job.site.obstacles = [Obstacle { left: -2, right: -1.01, height: 2.5 }]
+  expect plan(job).lift_reason == :higher_than_needed(Refusal.sways_into_landing.reason(job))
+  expect plan(Job { ..job, shortest_cable: 3 }) fails :sways_into_landing
+
+  job = Job { ..yard, split: :in_two }
+  job.motors.tick_ms = 1000
+  job.site.obstacles = [
+    Obstacle { left: -2, right: -1.2, height: 1 },
+    Obstacle { ..wall, left: 11.21, height: 5 },
+  ]
+  expect plan(job) fails :too_close(Obstacle { name: "wall", .. })
+}
+
+test "the tick is blamed if it's too long over something that has to be crossed" {
+  var job = yard
+  job.motors.tick_ms = 1000
+  job.site.obstacles = [Obstacle { ..van, height: 5 }, Obstacle { ..wall, left: 11.1, height: 1 }]
+  expect plan(job) fails :tick_too_long(_)
+}
+
 // The lift, or none if the job is refused, and what's said about that.
 fn lift_and_words(job: Job) -> (Meters?, Text) {
   made = plan(job) catch refusal { return (none, refusal.explain(job)) }
