@@ -180,7 +180,11 @@ pub fn plan(job: Job) -> Plan {
     }
   }
 
+  // Whatever is said of the lowest lift really goes wrong with one that's lower than the plan's.
   claim if succeeds and try_lowest returned _ { result.lift_reason is :clears_the_way }
+  claim if succeeds and result.lift_reason is :higher_than_needed(told) {
+    is_true_below(job, result.timed.travel_height, told)
+  }
 
   if job.lift is some(lift) and job.site.cable - lift < job.shortest_cable {
     fail Refusal.asked_too_high(lift)
@@ -210,6 +214,10 @@ data NearMiss { height: Meters, obstacle: Obstacle }
 data DeadEnd { height: Meters, refusal: Refusal, near_misses: List<NearMiss> }
 
 fn DeadEnd.reason_for(self, job: Job, found: Candidate) -> LiftReason {
+  claim if is_faithful(job, self) and result is :higher_than_needed(told) {
+    is_true_below(job, found.timed.travel_height, told)
+  }
+
   height = found.timed.travel_height
   if @height < height {
     // If the cable was only too short, the lift that fits it is still there to clear the way.
@@ -283,12 +291,17 @@ fn check_way(job: Job, lift: Length, sweep: Sweep) {
 // from `least` a step at a time, until nothing is in the way.
 fn try_lowest(job: Job, least: Meters) -> Candidate {
   claim if succeeds and is_in_range(job, least) { is_acceptable(job, result) }
+  claim if fails DeadEnd(dead_end) { is_faithful(job, dead_end) }
 
   var height = least, near_misses = List<NearMiss>()
   {
     var made = try_height(job, height)
     while made.sweep.missing_height(job.site.obstacles, job.clearance) is not none {
-      invariant is_prediction(job, made)
+      invariant is_prediction(job, made) and made.timed.travel_height == height
+      invariant try_height(job, height) returns same and identical(same, made)
+      invariant every miss in near_misses {
+        goes_wrong(job, miss.height, :too_close(miss.obstacle))
+      }
 
       if beside_the_route(job, made.sweep) is some(obstacle) {
         near_misses.push(NearMiss { height, obstacle })
@@ -385,6 +398,35 @@ spec fn is_acceptable(job: Job, made: Candidate) -> Bool {
   is_prediction(job, made)
     and is_in_range(job, made.timed.travel_height)
     and every trial in made.trials { is_safe(job, trial) }
+}
+
+// With the pane carried at this height, the moves can't be made, or cross or land as it says.
+spec fn goes_wrong(job: Job, height: Meters, refusal: Refusal) -> Bool {
+  if try_height(job, height) returns made {
+    (refusal is :too_close(obstacle) and comes_too_near(job, made.sweep, obstacle))
+      or (check_landings(job, made.trials) fails Refusal(found) and identical(found, refusal))
+  } else {
+    try_height(job, height) fails Refusal(found) and identical(found, refusal)
+  }
+}
+
+// Either the sweep does, or a still pane would at the same height.
+spec fn comes_too_near(job: Job, sweep: Sweep, obstacle: Obstacle) -> Bool {
+  route = Sweep { ..still_sweep(job.site, job.site.destination), bottom: sweep.bottom }
+  not (keeps_clear(sweep, [obstacle], job.clearance)
+    and keeps_clear(route, [obstacle], job.clearance))
+}
+
+spec fn is_true_below(job: Job, height: Meters, told: Str) -> Bool {
+  any lower: Meters, refusal: Refusal {
+    lower < height and goes_wrong(job, lower, refusal) and told == refusal.reason(job)
+  }
+}
+
+spec fn is_faithful(job: Job, dead_end: DeadEnd) -> Bool {
+  DeadEnd { height, refusal, near_misses } = dead_end
+  (refusal is :lift_too_high(_, _) or goes_wrong(job, height, refusal))
+    and every miss in near_misses { goes_wrong(job, miss.height, :too_close(miss.obstacle)) }
 }
 
 // Each trial is what these two moves would do on its own cable, and no cable is left out. The
@@ -489,6 +531,10 @@ fn next_height(job: Job, height: Meters, sweep: Sweep) -> Meters {
 
   claim if succeeds and is_first_try(job.site, height, sweep) { is_above_both_ends(job, result) }
   claim if succeeds { job.site.cable_at(result) >= job.shortest_cable }
+  claim if fails Refusal(refusal) {
+    refusal is :lift_too_high(_, _)
+      or (refusal is :too_close(obstacle) and comes_too_near(job, sweep, obstacle))
+  }
 
   Job { site, clearance, .. } = job
   over = first_to_clear(job, sweep)
