@@ -267,6 +267,18 @@ test "each attempt in test/attempts prints its plan, from a file or from standar
   })
 }
 
+test "an ordinary pane that goes through a thin post is told so then" with scenarios {
+  with_tool(() => {
+    printed = run_command(
+      "--cable 6 --pane 0.01x1.5 --to 20 --speed 3 --acceleration 3 "
+        + "--obstacle 20.35,20.355,0.6,post -o a.svg"
+    ).stdout
+    hit = "hits the post at 20.35 m after 8.10 s"
+    expect printed.contains("The ordinary move {hit}.")
+    expect read_file("a.svg") is some(picture) and picture.contains("It {hit}!")
+  })
+}
+
 const failed_attempts: List<(Text, Int, Text)> = [
   ("# Nothing yet.\n", 2, "no pulses"),
   ("push 1% at 0 for 1\n".repeat(13), 2, "more than 12 pulses"),
