@@ -1,6 +1,7 @@
 import ./planner { Job }
 import ./samples { attempt_at, late, long_haul, on_time, van, wall, yard }
 import ./site { Obstacle }
+import ./timings
 
 fn in_centimeters(lengths: [F64]) -> List<F64> { lengths.map(each => (each * 100.0).round_to(1)) }
 
@@ -91,4 +92,34 @@ test "a narrow pane can't slip through a thin post between two steps of the simu
   // step.
   attempt = attempt_at(job, "push 100% at 0 for 10\nbrake 100% at 12 for 10")
   expect attempt.outcomes.all(outcome => outcome.strike?.obstacle?.name == "post")
+}
+
+type Step = Int where 1 <= it <= 3
+type Millimeters = Int where 0 <= it <= 600
+
+test "an attempt with the ordinary move's commands is told the same first hit" (
+  speed: Step,
+  width: Step,
+  beyond: Millimeters,
+  height: Millimeters,
+  goes_left: Bool,
+) {
+  set_time_limit(120s)
+
+  // A narrow pane swings at a thin post, which it may clip or go through between two steps.
+  var job = Job { ..yard, lift: 1 }
+  job.motors.speed = units.Limit.units(1000 * speed)
+  job.motors.acceleration = job.motors.speed
+  job.site.pane.width = Meters.units(10 * width)
+  (ahead, distance) = (if goes_left { -1 } else { 1 }, 7000 * speed)
+  job.site.destination = Meters.units(ahead * distance)
+  left = Meters.units(ahead * (distance + 230 + beyond / 3))
+  job.site.obstacles = [Obstacle { left, right: left + 0.001, height: Meters.units(300 + 5 * height) }]
+
+  plan = planner.plan(job)
+  twin = try_out(plan, timings.read("push 100% at 0 for 1\nbrake 100% at 7 for 1", 20))
+  expect twin.move.run.pulses().map(pulse => (pulse.start, pulse.end))
+    == plan.ordinary.run.pulses().map(pulse => (pulse.start, pulse.end))
+  expect plan.ordinary_strike == twin.as_measured().strike
+  expect plan.ordinary_strike is not none
 }
