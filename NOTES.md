@@ -28,6 +28,7 @@ None.
 14. The picture never replaces the file that `--attempt` names.
 15. A `--lift` that's too low for something on the way is refused, and I'm told what's in the way.
 16. What a plan says of the lowest lift is true of a lift that's lower than the one that it makes.
+17. The same commands on the same cable are told the same first hit, whichever move gives them.
 
 ## Other rules
 - The pane starts on the tallest thing under its middle. It ends hanging `--clearance` above what's
@@ -52,7 +53,7 @@ None.
 - The ordinary move shares the timed one's lift, and passes over all that's on the way. It may hit
   what's beside either end, even before the trolley stops, and that's shown and not refused.
 - An ordinary pane that hits something is drawn cracked, and swings on as if nothing were there.
-  Only its first hit, on the measured cable, is reported.
+  Only its first hit, on the measured cable, is reported, even if that's a graze.
 - A job is refused, and no file is written, if:
   - the destination is the pickup, or the pane would start inside an obstacle
   - the lift would leave less than `--shortest-cable`

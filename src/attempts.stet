@@ -93,7 +93,7 @@ spec fn is_outcome(outcome: Outcome, move: Move, percent: F64) -> Bool {
   identical(outcome.percent, percent)
     and forecast.predict(move, extra) returns predicted
     and identical(outcome.leftover, predicted.leftover)
-    and identical(outcome.strike, forecast.first_touch(move, extra))
+    and identical(outcome.strike, forecast.first_strike(move, extra))
 }
 
 fn try_cable(move: Move, trial: Trial) -> Outcome {
@@ -103,7 +103,7 @@ fn try_cable(move: Move, trial: Trial) -> Outcome {
   Outcome {
     percent: trial.percent,
     leftover: forecast.predict(move, extra).leftover,
-    strike: forecast.first_touch(move, extra),
+    strike: forecast.first_strike(move, extra),
   }
 }
 

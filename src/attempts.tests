@@ -107,14 +107,16 @@ test "an attempt with the ordinary move's commands is told the same first hit" (
   set_time_limit(120s)
 
   // A narrow pane swings at a thin post, which it may clip or go through between two steps.
-  var job = Job { ..yard, lift: 1 }
+  var job = Job { ..yard, lift: 1, clearance: 0.1 }
   job.motors.speed = units.Limit.units(1000 * speed)
   job.motors.acceleration = job.motors.speed
   job.site.pane.width = Meters.units(10 * width)
   (ahead, distance) = (if goes_left { -1 } else { 1 }, 7000 * speed)
   job.site.destination = Meters.units(ahead * distance)
   left = Meters.units(ahead * (distance + 230 + beyond / 3))
-  job.site.obstacles = [Obstacle { left, right: left + 0.001, height: Meters.units(300 + 5 * height) }]
+  job.site.obstacles = [
+    Obstacle { left, right: left + 0.001, height: Meters.units(300 + 5 * height) },
+  ]
 
   plan = planner.plan(job)
   twin = try_out(plan, timings.read("push 100% at 0 for 1\nbrake 100% at 7 for 1", 20))

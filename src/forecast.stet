@@ -107,18 +107,8 @@ pub fn predict(move: Move, extra_cable: F64 = 0.0) -> Forecast {
 // With no obstacle, it's the floor that is hit.
 pub data Strike { seconds: F64, obstacle: Obstacle? }
 
+// What the pane goes through or clips between two steps is given the later step's time.
 pub fn first_strike(move: Move, extra_cable: F64 = 0.0) -> Strike? {
-  var first: Strike? = none
-  move.play(move.watched_until(), WhatIf { extra_cable }, pose => {
-    if first is none { first = strike_at(pose, move.site.obstacles) }
-  })
-
-  first
-}
-
-// Like `first_strike`, but it also finds what the pane goes through or clips between two steps, and
-// gives that the later step's time.
-pub fn first_touch(move: Move, extra_cable: F64) -> Strike? {
   obstacles = move.site.obstacles
   var first: Strike? = none, previous: Pose? = none
   move.play(move.watched_until(), WhatIf { extra_cable }, pose => {
