@@ -42,15 +42,16 @@ fn round(meters: F64, rounding: Round) -> Meters {
 // The pane as a tilted rectangle, by its middle and half of each side.
 data Outline { x: F64, y: F64, half_width: F64, half_height: F64, sin: F64, cos: F64 }
 
-fn Outline.new(pose: Pose) -> Outline {
+// With a margin, the pane is taken to be that much larger on each side.
+fn Outline.new(pose: Pose, margin: F64 = 0.0) -> Outline {
   (sin, cos) = (pose.angle.sin(), pose.angle.cos())
   arm = pose.pendulum.arm()
   half_height = F64(pose.pendulum.pane.height) / 2.0
   Outline {
     x: pose.trolley + arm * sin,
     y: pose.height + half_height + arm * (1.0 - cos),
-    half_width: F64(pose.pendulum.pane.width) / 2.0,
-    half_height,
+    half_width: F64(pose.pendulum.pane.width) / 2.0 + margin,
+    half_height: half_height + margin,
     sin,
     cos,
   }
@@ -107,22 +108,28 @@ pub fn predict(move: Move, extra_cable: F64 = 0.0) -> Forecast {
 // With no obstacle, it's the floor that is hit.
 pub data Strike { seconds: F64, obstacle: Obstacle? }
 
-// What the pane goes through or clips between two steps is given the later step's time.
 pub fn first_strike(move: Move, extra_cable: F64 = 0.0) -> Strike? {
-  obstacles = move.site.obstacles
   var first: Strike? = none, previous: Pose? = none
   move.play(move.watched_until(), WhatIf { extra_cable }, pose => {
-    if first is none { first = strike_at(pose, obstacles) }
-    if first is none
-        and previous is some(earlier)
-        and strike_between(earlier, pose, obstacles) is some(strike) {
-      first = Strike { ..strike, seconds: pose.seconds }
+    if first is none {
+      first = strike_in_step(previous else pose, pose, move.site.obstacles)
     }
 
     previous = pose
   })
 
   first
+}
+
+// What the pane goes through or clips between two poses is given the later one's time.
+fn strike_in_step(earlier: Pose, later: Pose, obstacles: [Obstacle]) -> Strike? {
+  reach = Outline(later, margin: earlier.greatest_shift(later)).bounds().round_outward()
+  near = obstacles.filter(each => {
+    reach.bottom < each.height and reach.left < each.right and each.left < reach.right
+  })
+
+  strike = try (strike_at(later, near) else strike_between(earlier, later, near))
+  Strike { ..strike, seconds: later.seconds }
 }
 
 // Poses that are this near each other, in meters, have nothing between them.
@@ -141,15 +148,12 @@ fn strike_between(earlier: Pose, later: Pose, obstacles: [Obstacle]) -> Strike? 
     else strike_between(middle, later, obstacles)
 }
 
-// With a margin, the pane is taken to be that much larger on each side.
 fn strike_at(pose: Pose, obstacles: [Obstacle], margin: F64 = 0.0) -> Strike? {
-  var outline = Outline(pose)
-  outline.half_width += margin
-  outline.half_height += margin
-  bottom = outline.bounds().bottom
-  if bottom < -resting_depth { return Strike { seconds: pose.seconds, obstacle: none } }
+  outline = Outline(pose, margin)
+  if outline.bounds().bottom < -resting_depth {
+    return Strike { seconds: pose.seconds, obstacle: none }
+  }
 
-  // The pane is usually above everything, and that's the quickest thing to test.
-  obstacle = try obstacles.first_where(each => bottom < F64(each.height) and outline.overlaps(each))
+  obstacle = try obstacles.first_where(each => outline.overlaps(each))
   Strike { seconds: pose.seconds, obstacle }
 }
