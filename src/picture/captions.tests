@@ -1,6 +1,6 @@
 import ../planner
 import ../samples { attempt_at, late, van, wall, yard }
-import ../site { Obstacle }
+import ../site { Obstacle, Site }
 import ./footage { Footage }
 
 test "the captions follow the move, one at a time" {
@@ -20,6 +20,18 @@ test "a move that's too short to coast has no caption for coasting" {
   captions = script(plan, footage.shots[1], footage.reel)
   expect captions.size == 5
     and captions.all(caption => caption.words != commentary(:timed, :coasting))
+}
+
+test "a short move says that its brakes start before its pushes are done" {
+  var job = yard
+  job.site = Site { ..yard.site, cable: 12, obstacles: [], destination: 2 }
+  plan = planner.plan(job)
+  footage = Footage(plan)
+  captions = script(plan, footage.shots[1], footage.reel)
+  expect captions[2..4].map(caption => (caption.from, caption.until, caption.words)) == [
+    (2.34, 8.72, "The move is short, so the brakes start before the pushes are done."),
+    (8.72, 10.72, "The brakes are timed in the same way, so their swings cancel too."),
+  ]
 }
 
 test "on a tick of a second, the captions say what's left of the swing" {
