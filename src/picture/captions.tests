@@ -34,6 +34,33 @@ test "a short move says that its brakes start before its pushes are done" {
   ]
 }
 
+type Step = Int where 1 <= it <= 16
+
+test "at each tick of any traverse, the caption fits the pushes and brakes" (
+  distance: Step,
+  tick: Step,
+  has_two_pulses: Bool,
+) {
+  set_time_limit(120s)
+  var job = planner.Job { ..yard, split: if has_two_pulses { :in_two } else { :in_three } }
+  job.site = Site { ..yard.site, obstacles: [], destination: units.Meters.units(500 * distance) }
+  job.motors.tick_ms = 60 * tick
+  plan = planner.plan(job)
+  footage = Footage(plan)
+  for shot in footage.shots {
+    (move, captions) = (shot.move, script(plan, shot, footage.reel))
+    for at in 0..move.run.ticks() {
+      now = move.seconds(move.start(:traverse) + at)
+      [shown] = captions.filter(each => each.from <= now < each.until) else panic("one is shown")
+      has_pushes_left = move.run.pulses().any(pulse => pulse.lever > 0 and at < pulse.end)
+      has_braked = move.run.pulses().any(pulse => pulse.lever < 0 and pulse.start <= at)
+      expect shown.words.contains("brake") == has_braked
+      expect shown.words.contains("push") or not has_pushes_left
+      expect shown.words.contains("The move is short") == (has_braked and has_pushes_left)
+    }
+  }
+}
+
 test "on a tick of a second, the captions say what's left of the swing" {
   var job = planner.Job { ..yard, split: :in_two }
   job.site.obstacles = [Obstacle { ..van, height: 1.4 }]
