@@ -42,6 +42,8 @@ None.
   one full push's swing that's left: |cos(π × spacing ÷ a swing's time)| for two pulses, and its
   square for three, from unrounded figures on the measured cable. The timed move's captions then
   don't say that the swings cancel, and the one for coasting, if it coasts, gives that share.
+- If the timed move's first brake starts before its last push ends, its caption between those times
+  is "The move is short, so the brakes start before the pushes are done." The brakes' caption follows.
 - The hoist starts and stops at once, and only runs while the trolley is still.
 - `--cable-error` is a share of the cable during the traverse. A wrong cable changes the swing but
   not the pane's heights, which count from where the pane stood.

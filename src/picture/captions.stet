@@ -8,16 +8,17 @@ import ../units { meters }
 import ./footage { Shot, Version }
 import ./svg { Reel, Section, section_width }
 
-type Phase = pushing | coasting | braking
+type Phase = pushing | coasting | overlapping | braking
 
 table commentary(version: Version, phase: Phase) -> Str {
-  :ordinary | :pushing  => "One push. The trolley sets off, and the pane lags behind."
-  :ordinary | :coasting => "The speed is steady, but nothing takes out the swing from that push."
-  :ordinary | :braking  => "One brake. It starts a second swing, on top of the first."
-  :timed    | :pushing  => "Smaller pushes, half a swing apart. Their swings work against each other."
-  :timed    | :coasting => "The swings have canceled, and the pane rides along under the trolley."
-  :timed    | :braking  => "The brakes are timed in the same way, so their swings cancel too."
-  :attempt  | _         => "Now the trolley follows your lever, as far as its limits allow."
+  :ordinary | :pushing     => "One push. The trolley sets off, and the pane lags behind."
+  :ordinary | :coasting    => "The speed is steady, but nothing takes out the swing from that push."
+  :ordinary | :braking     => "One brake. It starts a second swing, on top of the first."
+  :timed    | :pushing     => "Smaller pushes, half a swing apart. Their swings work against each other."
+  :timed    | :coasting    => "The swings have canceled, and the pane rides along under the trolley."
+  :timed    | :braking     => "The brakes are timed in the same way, so their swings cancel too."
+  :attempt  | _            => "Now the trolley follows your lever, as far as its limits allow."
+  _         | :overlapping => "The move is short, so the brakes start before the pushes are done."
 }
 
 fn explain_lift(plan: Plan) -> Text {
@@ -35,6 +36,7 @@ fn explain(plan: Plan, version: Version, phase: Phase) -> Text {
   match phase {
     :pushing => "Smaller pushes, timed against the swing as nearly as whole ticks allow."
     :coasting => "The pushes leave {describe_uncanceled(share)}."
+    :overlapping => commentary(version, phase)
     :braking => "The brakes are timed in the same way, so they leave some of their swing too."
   }
 }
@@ -46,7 +48,11 @@ fn phases(shot: Shot) -> List<(Int, Phase)> {
   if shot.version is :attempt { return [(0, :pushing)] }
   pulses = shot.move.run.pulses()
   (last_push, first_brake) = (pulses[pulses.size / 2 - 1], pulses[pulses.size / 2])
-  [(0, :pushing), (min(last_push.end, first_brake.start), :coasting), (first_brake.start, :braking)]
+  if first_brake.start < last_push.end {
+    return [(0, :pushing), (first_brake.start, :overlapping), (last_push.end, :braking)]
+  }
+
+  [(0, :pushing), (last_push.end, :coasting), (first_brake.start, :braking)]
 }
 
 fn script(plan: Plan, shot: Shot, reel: Reel) -> List<Caption> {

@@ -18,7 +18,7 @@ test "a move that's too short to coast has no caption for coasting" {
   plan = planner.plan(job)
   footage = Footage(plan)
   captions = script(plan, footage.shots[1], footage.reel)
-  expect captions.size == 5
+  expect captions.size == 6
     and captions.all(caption => caption.words != commentary(:timed, :coasting))
 }
 
