@@ -1,5 +1,8 @@
 # Reviews
 
+Both bugs below have since been fixed, and so have questions 1, 6, 7 and 9. The owner has decided
+that what the other questions ask about stays as it is.
+
 ## 2027-01-08, at 9be22a7
 
 One bug was found.
