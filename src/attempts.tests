@@ -1,4 +1,5 @@
-import ./planner { Job }
+import ./jobs { Job }
+import ./planner
 import ./samples { attempt_at, late, long_haul, on_time, van, wall, yard }
 import ./site { Obstacle }
 import ./timings

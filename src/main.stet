@@ -3,8 +3,9 @@ import cli
 import io
 import system
 import ./attempts
+import ./jobs { CableError, Job }
 import ./picture/page
-import ./planner { Job, Percent }
+import ./planner
 import ./report
 import ./site { Obstacle, Pane, Site }
 import ./timings
@@ -28,7 +29,7 @@ data Options {
   hoist_speed: Limit = 0.75,     // the hoist's speed limit
   tick: TickMs = 20,             // the control tick, in milliseconds
   pulses: PulseCount = 3,        // pulses for each acceleration: 2 is quicker, and 3 more forgiving
-  cable_error: Percent = 10,     // the error to test, as a share of the cable during the traverse
+  cable_error: CableError = 10,  // the error to test, as a share of the cable during the traverse
   clearance: Length = 0.2,       // the gap to keep from the floor and from obstacles
   shortest_cable: Length = 0.5,  // the hoist can't wind in further than this
 }

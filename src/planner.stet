@@ -2,10 +2,12 @@
 import math { pi }
 import ./clearance { Sweep, is_in_the_open, keeps_clear, lands_clear, reaches }
 import ./forecast { Forecast, Strike }
+import ./jobs { CableError, Job }
 import ./moves { Move }
+import ./planning/refusals { Refusal }
 import ./site { Obstacle, Site }
 import ./trolley { Split, Traverse }
-import ./units { Length, Meters, Motors, meters }
+import ./units { Length, Meters }
 import ./worst_cable
 
 // The cables that are always tried and shown, as shares of the job's cable error.
@@ -19,18 +21,6 @@ const visible_sway = 0.001
 
 // Pulses count as half a swing apart if they're off by no more than this share of half a swing.
 const spacing_tolerance = 0.02
-
-pub type Percent = Int where 1 <= it <= 50
-
-pub data Job {
-  site: Site,
-  motors: Motors,
-  split: Split,
-  clearance: Length,
-  shortest_cable: Length,
-  cable_error: Percent,
-  lift: Length? = none,  // from where the pane stands at the pickup, or none to have one found
-}
 
 // Both moves, on a cable that's really `percent` longer during the traverse than the plan supposes.
 pub data Trial { percent: F64, cable: F64, timed: Forecast, ordinary: Forecast }
@@ -81,58 +71,6 @@ pub fn Plan.uncanceled_share(self) -> F64? {
   half_swing = @period() / 2.0
   if (@spacing() - half_swing).abs() <= spacing_tolerance * half_swing { return none }
   (pi * @spacing() / @period()).cos().abs().powi(@timed_run().split.pulses - 1)
-}
-
-pub type Refusal =
-  | goes_nowhere
-  | starts_inside(Obstacle)
-  | too_close(Obstacle)
-  | lift_too_high(needed: Meters, over: Obstacle?)
-  | asked_too_high(lift: Length)
-  | asked_too_low(lift: Length, over: Obstacle?)
-  | sways_into_landing
-  | tick_too_long(period: F64)
-  | too_wild
-  | too_slow
-
-pub fn Refusal.explain(self, job: Job) -> Text {
-  if @advice() is some(advice) { "{@reason(job)}. {advice}" } else { @reason(job) }
-}
-
-fn Refusal.reason(self, job: Job) -> Text {
-  match self {
-    :goes_nowhere => "the destination is the pickup, so there's no move to plan"
-    :starts_inside(obstacle) => "the pane would start inside {obstacle.title()}"
-    :too_close(obstacle) =>
-      "the pane or its swing would come within {meters(job.clearance)} of {obstacle.title()}"
-    :lift_too_high(needed, over) =>
-      "clearing {over?.title() else "the floor"} takes a lift of at least {meters(needed)}, "
-        + "but the cable is {meters(job.site.cable)} long "
-        + "and --shortest-cable is {meters(job.shortest_cable)}"
-    :asked_too_high(lift) =>
-      "a lift of {meters(lift)} would leave too little of the {meters(job.site.cable)} cable, "
-        + "since --shortest-cable is {meters(job.shortest_cable)}"
-    :asked_too_low(lift, over) =>
-      "a lift of {meters(lift)} is too low to keep the pane and its swing "
-        + "{meters(job.clearance)} above {over?.title() else "the floor"}"
-    :sways_into_landing => "the leftover sway would knock a corner of the pane as it's lowered"
-    :tick_too_long(period) =>
-      "a swing takes {period.to_fixed(2)} s, and pulses can't be timed against it "
-        + "unless --tick is at most a quarter of that"
-    :too_wild => "the pane would swing up to the rail or slacken its cable"
-    :too_slow => "the move would take more than an hour to show"
-  }
-}
-
-fn Refusal.advice(self) -> Text? {
-  match self {
-    :too_close(_) => "Leave more room, or lower --clearance"
-    :asked_too_high(_) => "Lower --lift"
-    :asked_too_low(_, _) => "Raise --lift, or lower --clearance"
-    :sways_into_landing => "Raise --clearance"
-    :too_wild => "Lower --acceleration or --speed"
-    else => none
-  }
 }
 
 // Takes the job's lift if that's safe. If it gives none, finds a low one that is.
@@ -431,7 +369,7 @@ spec fn is_faithful(job: Job, dead_end: DeadEnd) -> Bool {
 
 // Each trial is what these two moves would do on its own cable, and no cable is left out. The
 // shares are written out again, so that a slip in `trial_shares` is noticed.
-spec fn tries_each_cable(trials: [Trial], timed: Move, ordinary: Move, error: Percent) -> Bool {
+spec fn tries_each_cable(trials: [Trial], timed: Move, ordinary: Move, error: CableError) -> Bool {
   cable = F64(timed.site.cable - timed.lift())
   shares = [-1.0, -0.5, 0.0, 0.5, 1.0]
   are_predictions = every trial in trials {
@@ -587,7 +525,7 @@ fn move_at(job: Job, travel_height: Meters, split: Split) -> Move {
   move
 }
 
-fn try_cables(timed: Move, ordinary: Move, cable_error: Percent) -> List<Trial> {
+fn try_cables(timed: Move, ordinary: Move, cable_error: CableError) -> List<Trial> {
   claim if succeeds { tries_each_cable(result, timed, ordinary, cable_error) }
 
   cable = F64(timed.site.cable_at(timed.travel_height))

@@ -3,6 +3,7 @@ import ./picture/page
 import ./report
 import ./samples { frequency, long_haul, trace_edge, van, wall, yard }
 import ./site { Pane }
+import ./units { Motors, meters }
 
 test "the pane is lifted over the van, with room for a dipping corner, and not over the wall" {
   made = plan(yard)
@@ -161,12 +162,6 @@ test "motors that can't be planned for are refused" {
   expect plan_with(job => job.motors.tick_ms = 1100) fails :tick_too_long(_)
   expect plan_with(job => job.motors.speed = 0.002) fails :too_slow
   expect plan_with(job => job.motors = racing) fails :too_wild
-}
-
-test "a refusal ends with advice, if there's any to give" {
-  expect Refusal.sways_into_landing.explain(yard).ends_with("as it's lowered. Raise --clearance")
-  expect Refusal.too_wild.explain(yard).ends_with("its cable. Lower --acceleration or --speed")
-  expect Refusal.too_slow.explain(yard) == "the move would take more than an hour to show"
 }
 
 test "a tick may last a quarter of a swing, and a move an hour" {

@@ -2,7 +2,7 @@
 import math { pi }
 import ./moves { WhatIf }
 import ./picture/page
-import ./planner { Job }
+import ./jobs { Job }
 import ./samples { frequency, yard }
 import ./site { Pane, Site }
 import ./units { Meters }

@@ -1,6 +1,7 @@
 import ./attempts { Attempt }
+import ./jobs { Job }
 import ./moves { Move, Stage, WhatIf }
-import ./planner { Job }
+import ./planner
 import ./site { Obstacle, Pane, Site }
 import ./timings
 import ./units { Motors }

@@ -1,3 +1,4 @@
+import ../jobs { Job }
 import ../planner
 import ../samples { attempt_at, late, van, wall, yard }
 import ../site { Obstacle, Site }
@@ -42,7 +43,7 @@ test "at each tick of any traverse, the caption fits the pushes and brakes" (
   has_two_pulses: Bool,
 ) {
   set_time_limit(120s)
-  var job = planner.Job { ..yard, split: if has_two_pulses { :in_two } else { :in_three } }
+  var job = Job { ..yard, split: if has_two_pulses { :in_two } else { :in_three } }
   job.site = Site { ..yard.site, obstacles: [], destination: units.Meters.units(500 * distance) }
   job.motors.tick_ms = 60 * tick
   plan = planner.plan(job)
@@ -62,7 +63,7 @@ test "at each tick of any traverse, the caption fits the pushes and brakes" (
 }
 
 test "on a tick of a second, the captions say what's left of the swing" {
-  var job = planner.Job { ..yard, split: :in_two }
+  var job = Job { ..yard, split: :in_two }
   job.site.obstacles = [Obstacle { ..van, height: 1.4 }]
   job.motors.tick_ms = 1000
   plan = planner.plan(job)
@@ -75,7 +76,7 @@ test "on a tick of a second, the captions say what's left of the swing" {
 }
 
 test "under both cranes, the first caption says that a lift beside a wall is for the swing" {
-  var job = planner.Job { ..yard, split: :in_two }
+  var job = Job { ..yard, split: :in_two }
   job.site.obstacles = [Obstacle { ..wall, left: 11.21 }]
   plan = planner.plan(job)
   footage = Footage(plan)
@@ -84,7 +85,7 @@ test "under both cranes, the first caption says that a lift beside a wall is for
 }
 
 test "under all three cranes, the first caption gives the lift that was asked for" {
-  var job = planner.Job { ..yard, lift: 4 }
+  var job = Job { ..yard, lift: 4 }
   job.site.obstacles.push(Obstacle { left: -2, right: 2, height: 1.2 })
   plan = planner.plan(job)
   footage = Footage(plan, attempt_at(job, late))
