@@ -1,15 +1,16 @@
 // What comes of an apprentice's pulses, beside a plan. The attempt may hit anything.
+import ./cables { Cable }
 import ./drive { Drive, Unfinished }
 import ./forecast { Strike }
 import ./moves { Move, WhatIf }
-import ./planner { Plan, Trial }
+import ./planner { Plan }
 import ./trolley { Pulse }
 import ./units { Meters, Position, meters }
 
 const longest_travel: Position = 1000
 
-// What the attempt does on a cable that's `percent` longer than the plan supposes.
-pub data Outcome { percent: F64, leftover: F64, strike: Strike? }
+// What the attempt does on one cable.
+pub data Outcome { cable: Cable, leftover: F64, strike: Strike? }
 
 pub data Attempt {
   move: Move,
@@ -20,7 +21,8 @@ pub data Attempt {
 }
 
 pub fn Attempt.as_measured(self) -> Outcome {
-  @outcomes.first_where(outcome => outcome.percent == 0.0) else panic("one cable has no error")
+  @outcomes.first_where(outcome => outcome.cable.is_as_measured())
+    else panic("one cable has no error")
 }
 
 // The cable whose hit is reported, or none if nothing is hit on any.
@@ -31,7 +33,7 @@ pub fn Attempt.telling_outcome(self) -> Outcome? {
   }
 
   hits = @outcomes.filter(outcome => outcome.strike is not none)
-  hits.first_where(outcome => outcome.percent == 0.0) else hits.first()
+  hits.first_where(outcome => outcome.cable.is_as_measured()) else hits.first()
 }
 
 pub type Refusal = unfinished(Unfinished) | too_far | too_wild | too_slow
@@ -62,7 +64,7 @@ pub fn try_out(plan: Plan, pulses: [Pulse]) -> Attempt {
   // No cable that's shown is left out.
   claim if succeeds and plan.shown_trials() returns shown {
     result.outcomes.size == shown.size and every index in 0..shown.size {
-      is_outcome(result.outcomes[index], result.move, shown[index].percent)
+      is_outcome(result.outcomes[index], result.move, shown[index].cable.percent)
     }
   }
 
@@ -75,7 +77,8 @@ pub fn try_out(plan: Plan, pulses: [Pulse]) -> Attempt {
   move = Move { ..plan.timed, run: :driven(drive) }
   if move.is_too_slow_to_show() { fail Refusal.too_slow }
 
-  outcomes = plan.shown_trials().map(trial => try_cable(move, trial)) catch forecast.WildSwing(_) {
+  outcomes = plan.shown_trials()
+      .map(trial => try_cable(move, trial.cable)) catch forecast.WildSwing(_) {
     fail Refusal.too_wild
   }
 
@@ -90,18 +93,18 @@ pub fn try_out(plan: Plan, pulses: [Pulse]) -> Attempt {
 
 spec fn is_outcome(outcome: Outcome, move: Move, percent: F64) -> Bool {
   extra = F64(move.site.cable - move.lift()) * percent / 100.0
-  identical(outcome.percent, percent)
+  identical(outcome.cable.percent, percent)
     and forecast.predict(move, extra) returns predicted
     and identical(outcome.leftover, predicted.leftover)
     and identical(outcome.strike, forecast.first_strike(move, extra))
 }
 
-fn try_cable(move: Move, trial: Trial) -> Outcome {
-  claim if succeeds { is_outcome(result, move, trial.percent) }
+fn try_cable(move: Move, cable: Cable) -> Outcome {
+  claim if succeeds { is_outcome(result, move, cable.percent) }
 
-  extra = F64(move.site.cable_at(move.travel_height)) * trial.percent / 100.0
+  extra = cable.extra(move)
   Outcome {
-    percent: trial.percent,
+    cable,
     leftover: forecast.predict(move, extra).leftover,
     strike: forecast.first_strike(move, extra),
   }

@@ -26,7 +26,7 @@ test "the swing after the last brake is what's left if the pane isn't lowered" {
 
 test "the hit that's told is the measured cable's, or else the first listed one's" {
   expect attempt_at(yard, on_time).telling_outcome() is none
-  expect attempt_at(yard, late).telling_outcome()?.percent == -10.0
+  expect attempt_at(yard, late).telling_outcome()?.cable.percent == -10.0
 
   onto_the_van = attempt_at(yard, "push 25% at 0 for 4\nbrake 25% at 8.2 for 4")
   expect onto_the_van.outcomes.all(outcome => outcome.strike?.obstacle == van)
@@ -39,13 +39,13 @@ test "a hit on just the last cable is told" {
   job.site.obstacles[1].left = 11.005
   attempt = attempt_at(job, on_time)
   expect attempt.outcomes.count(outcome => outcome.strike is not none) == 1
-  expect attempt.telling_outcome()?.percent == 10.0
+  expect attempt.telling_outcome()?.cable.percent == 10.0
 }
 
 test "it's tried on the cables that the plan shows" {
-  percents = attempt_at(long_haul, on_time).outcomes.map(outcome => outcome.percent)
+  percents = attempt_at(long_haul, on_time).outcomes.map(outcome => outcome.cable.percent)
   expect percents.size > 5
-  expect percents == planner.plan(long_haul).shown_trials().map(trial => trial.percent)
+  expect percents == planner.plan(long_haul).shown_trials().map(trial => trial.cable.percent)
 }
 
 test "an attempt has to move, and to stop" {

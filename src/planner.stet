@@ -1,5 +1,6 @@
 // Plans a job's timed move, and an ordinary one to compare it with.
 import math { pi }
+import ./cables { Cable }
 import ./clearance { Sweep, is_in_the_open, keeps_clear, lands_clear, reaches }
 import ./forecast { Forecast, Strike }
 import ./jobs { CableError, Job }
@@ -22,8 +23,8 @@ const visible_sway = 0.001
 // Pulses count as half a swing apart if they're off by no more than this share of half a swing.
 const spacing_tolerance = 0.02
 
-// Both moves, on a cable that's really `percent` longer during the traverse than the plan supposes.
-pub data Trial { percent: F64, cable: F64, timed: Forecast, ordinary: Forecast }
+// What both moves would do on one cable.
+pub data Trial { cable: Cable, timed: Forecast, ordinary: Forecast }
 
 pub type LiftReason =
   | asked_for
@@ -41,7 +42,7 @@ pub data Plan {
 
 // The trial whose cable is just as it was measured.
 pub fn Plan.as_measured(self) -> Trial {
-  @trials.first_where(trial => trial.percent == 0.0) else panic("one trial has no error")
+  @trials.first_where(trial => trial.cable.is_as_measured()) else panic("one trial has no error")
 }
 
 // The evenly spaced trials, and any other that leaves more sway than they do, by length of cable.
@@ -51,7 +52,7 @@ pub fn Plan.shown_trials(self) -> List<Trial> {
     even.all(other => trial.timed.leftover > other.timed.leftover + visible_sway)
   })
 
-  (even + telling).sorted_by(trial => trial.percent)
+  (even + telling).sorted_by(trial => trial.cable.percent)
 }
 
 // The seconds that a swing takes during the traverse.
@@ -373,8 +374,8 @@ spec fn tries_each_cable(trials: [Trial], timed: Move, ordinary: Move, error: Ca
   cable = F64(timed.site.cable - timed.lift())
   shares = [-1.0, -0.5, 0.0, 0.5, 1.0]
   are_predictions = every trial in trials {
-    extra = cable * trial.percent / 100.0
-    identical(trial.cable, cable + extra)
+    extra = cable * trial.cable.percent / 100.0
+    identical(trial.cable.length(timed), cable + extra)
       and forecast.predict(timed, extra) returns timed_forecast
       and identical(trial.timed, timed_forecast)
       and forecast.predict(ordinary, extra) returns ordinary_forecast
@@ -383,9 +384,11 @@ spec fn tries_each_cable(trials: [Trial], timed: Move, ordinary: Move, error: Ca
 
   are_predictions
     and trials.size == 7
-    and identical(trials[5].percent, worst_cable.percent(timed, -error))
-    and identical(trials[6].percent, worst_cable.percent(timed, error))
-    and every index in 0..5 { identical(trials[index].percent, shares[index] * F64(error)) }
+    and identical(trials[5].cable, worst_cable.find(timed, -error))
+    and identical(trials[6].cable, worst_cable.find(timed, error))
+    and every index in 0..5 {
+      identical(trials[index].cable.percent, shares[index] * F64(error))
+    }
 }
 
 // The timed pane keeps its distance as it crosses and as it's lowered. The ordinary one crosses as
@@ -528,15 +531,13 @@ fn move_at(job: Job, travel_height: Meters, split: Split) -> Move {
 fn try_cables(timed: Move, ordinary: Move, cable_error: CableError) -> List<Trial> {
   claim if succeeds { tries_each_cable(result, timed, ordinary, cable_error) }
 
-  cable = F64(timed.site.cable_at(timed.travel_height))
-  var percents = trial_shares.map(share => share * F64(cable_error))
-  percents.push(worst_cable.percent(timed, -cable_error))
-  percents.push(worst_cable.percent(timed, cable_error))
-  percents.map(percent => {
-    extra = cable * percent / 100.0
+  var tried = trial_shares.map(share => Cable { percent: share * F64(cable_error) })
+  tried.push(worst_cable.find(timed, -cable_error))
+  tried.push(worst_cable.find(timed, cable_error))
+  tried.map(cable => {
+    extra = cable.extra(timed)
     Trial {
-      percent,
-      cable: cable + extra,
+      cable,
       timed: forecast.predict(timed, extra),
       ordinary: forecast.predict(ordinary, extra),
     }

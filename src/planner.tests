@@ -15,7 +15,7 @@ test "the pane is lifted over the van, with room for a dipping corner, and not o
 test "three pulses forgive a wrong cable more than two do" {
   three = plan(yard).shown_trials()
   two = plan(Job { ..yard, split: :in_two }).shown_trials()
-  expect three.map(trial => trial.percent) == [-10.0, -5.0, 0.0, 5.0, 10.0]
+  expect three.map(trial => trial.cable.percent) == [-10.0, -5.0, 0.0, 5.0, 10.0]
   expect three.all(trial => trial.timed.leftover < trial.ordinary.leftover / 200.0)
   expect two.all(trial => trial.timed.leftover < trial.ordinary.leftover / 15.0)
   expect two[0].timed.leftover > 10.0 * three[0].timed.leftover
@@ -235,7 +235,7 @@ fn expect_textbook_sway(job: Job, made: Plan, trial: Trial) {
   gap = (pi / frequency(pane, measured_arm) / tick).round()
   expect F64(made.timed_run().gap) == gap
 
-  arm = trial.cable + F64(pane.height) / 2.0
+  arm = trial.cable.length(made.timed) + F64(pane.height) / 2.0
   half_turn = frequency(pane, arm) * tick / 2.0
   ordinary_angle = 4.0 * made.ordinary.run.acceleration(4) / 9.80665
     * (half_turn * F64(push.end)).sin() * (half_turn * F64(brake.start)).sin()
@@ -282,7 +282,7 @@ test "any roomy job gets a plan that keeps its clearance and leaves little sway"
 
   made = plan(job)
   for trial in made.trials {
-    extra = trial.cable - made.as_measured().cable
+    extra = trial.cable.length(made.timed) - F64(job.site.cable - made.timed.lift())
     expect_timed_gap(job, made.timed, extra)
     expect_ordinary_gap(job, made.ordinary, extra, obstacles)
     expect_textbook_sway(job, made, trial)
@@ -349,7 +349,7 @@ fn Sketch.job(self) -> Job {
 fn extra_cables(job: Job, made: Plan) -> List<F64> {
   cable = F64(job.site.cable - made.timed.lift())
   List.filled_by(5, index => cable * F64((index - 2) * job.cable_error) / 200.0)
-    + made.trials[5..].map(trial => cable * trial.percent / 100.0)
+    + made.trials[5..].map(trial => cable * trial.cable.percent / 100.0)
 }
 
 test "a job keeps its clearance in either direction, between any heights, on two pulses or three" (
@@ -358,7 +358,7 @@ test "a job keeps its clearance in either direction, between any heights, on two
   set_time_limit(120s)
   job = sketch.job()
   made = plan(job)
-  expect made.trials.all(trial => trial.percent.abs() <= F64(job.cable_error))
+  expect made.trials.all(trial => trial.cable.percent.abs() <= F64(job.cable_error))
   for extra in extra_cables(job, made) {
     expect_timed_gap(job, made.timed, extra)
     expect_ordinary_gap(job, made.ordinary, extra, job.site.obstacles)

@@ -1,6 +1,7 @@
 // The plan in words and tables. The picture uses the same wording.
 import unicode
 import ./attempts { Attempt, Outcome }
+import ./cables { Cable }
 import ./forecast { Strike }
 import ./moves { Move }
 import ./planner { Plan }
@@ -31,9 +32,9 @@ pub fn pulse_name(run: Run, pulse: Pulse) -> Text {
   }
 }
 
-pub fn cable_name(percent: F64) -> Text {
-  if percent == 0.0 { return "as measured" }
-  "{percent.abs()}% {if percent < 0.0 { "shorter" } else { "longer" }}"
+pub fn cable_name(cable: Cable) -> Text {
+  if cable.is_as_measured() { return "as measured" }
+  "{cable.percent.abs()}% {if cable.percent < 0.0 { "shorter" } else { "longer" }}"
 }
 
 pub fn describe_strike(strike: Strike) -> Text {
@@ -55,10 +56,9 @@ pub fn verdict(attempt: Attempt) -> List<Text> {
 }
 
 fn describe_hit(attempt: Attempt) -> Text {
-  Outcome { percent, strike: some(strike), .. } =
-    attempt.telling_outcome() else return "hits nothing"
-  if percent == 0.0 { return describe_strike(strike) }
-  "{describe_strike(strike)} if the cable is {cable_name(percent)}"
+  Outcome { cable, strike: some(strike), .. } = attempt.telling_outcome() else return "hits nothing"
+  if cable.is_as_measured() { return describe_strike(strike) }
+  "{describe_strike(strike)} if the cable is {cable_name(cable)}"
 }
 
 pub fn describe_uncanceled(share: F64) -> Text {
@@ -150,8 +150,8 @@ fn trials(plan: Plan, attempt: Attempt?) -> Text {
   var rows: List<List<Text>> = [["cable", "length", "ordinary", "timed"]]
   for trial in plan.shown_trials() {
     rows.push([
-      cable_name(trial.percent),
-      "{trial.cable.to_fixed(3)} m",
+      cable_name(trial.cable),
+      "{trial.cable.length(plan.timed).to_fixed(3)} m",
       centimeters(trial.ordinary.leftover),
       centimeters(trial.timed.leftover),
     ])

@@ -4,29 +4,30 @@
 // where in its swing the pane is by then. On a long move, that changes with a few centimeters of
 // cable. There are too many cables to simulate, so small-swing theory picks one.
 import math { tau }
+import ./cables { Cable }
 import ./moves { Move }
 import ./trolley { Pulse }
 
 const tries_per_percent = 100
 
-// How many percent longer the worst cable is, of those from the measured one to `limit` percent
-// longer. Both are negative for shorter cables.
-pub fn percent(move: Move, limit: Int) -> F64 {
+// The worst of the cables from the measured one to `limit` percent longer, or shorter if that's
+// negative.
+pub fn find(move: Move, limit: Int) -> Cable {
   require limit != 0
 
   pulses = move.run.pulses()
-  percents = List.filled_by(limit.abs() * tries_per_percent, index => {
-    F64(limit.sign() * (index + 1)) / F64(tries_per_percent)
+  candidates = List.filled_by(limit.abs() * tries_per_percent, index => {
+    Cable { percent: F64(limit.sign() * (index + 1)) / F64(tries_per_percent) }
   })
 
-  percents.max_by(each => relative_sway(move, pulses, each)) else panic("the limit isn't zero")
+  candidates.max_by(each => relative_sway(move, pulses, each)) else panic("the limit isn't zero")
 }
 
 // The leftover sway, but for a factor that's the same on every cable.
-fn relative_sway(move: Move, pulses: [Pulse], percent_longer: F64) -> F64 {
+fn relative_sway(move: Move, pulses: [Pulse], cable: Cable) -> F64 {
   var high = moves.hanging_at(move.site, move.travel_height)
   var low = moves.hanging_at(move.site, move.end_height)
-  extra = high.cable * percent_longer / 100.0
+  extra = cable.extra(move)
   high.cable += extra
   low.cable += extra
 

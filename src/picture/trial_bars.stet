@@ -26,7 +26,7 @@ pub fn draw(trials: [Trial], shot: Shot, footage: Footage) -> Section {
     bar = Area { x: x - 30.0, y: baseline - heights[index], width: 60.0, height: heights[index] }
     drawing.add(svg.rect("solid", bar))
     drawing.add(svg.text("bold solid middle", x, bar.y - 4.0, centimeters(shot.leftovers[index])))
-    drawing.add(svg.text("quiet middle", x, baseline + 15.0, cable_name(trial.percent)))
+    drawing.add(svg.text("quiet middle", x, baseline + 15.0, cable_name(trial.cable)))
   }
 
   Section { height: baseline + 14.0, drawing }
