@@ -62,7 +62,7 @@ pub fn try_out(plan: Plan, pulses: [Pulse]) -> Attempt {
   }
 
   // No cable that's shown is left out.
-  claim if succeeds and plan.shown_trials() returns shown {
+  claim if succeeds and plan.trials.shown() returns shown {
     result.outcomes.size == shown.size and every index in 0..shown.size {
       is_outcome(result.outcomes[index], result.move, shown[index].cable.percent)
     }
@@ -77,7 +77,7 @@ pub fn try_out(plan: Plan, pulses: [Pulse]) -> Attempt {
   move = Move { ..plan.timed, run: :driven(drive) }
   if move.is_too_slow_to_show() { fail Refusal.too_slow }
 
-  outcomes = plan.shown_trials()
+  outcomes = plan.trials.shown()
       .map(trial => try_cable(move, trial.cable)) catch forecast.WildSwing(_) {
     fail Refusal.too_wild
   }

@@ -45,7 +45,7 @@ test "a hit on just the last cable is told" {
 test "it's tried on the cables that the plan shows" {
   percents = attempt_at(long_haul, on_time).outcomes.map(outcome => outcome.cable.percent)
   expect percents.size > 5
-  expect percents == planner.plan(long_haul).shown_trials().map(trial => trial.cable.percent)
+  expect percents == planner.plan(long_haul).trials.shown().map(trial => trial.cable.percent)
 }
 
 test "an attempt has to move, and to stop" {

@@ -1,30 +1,20 @@
 // Plans a job's timed move, and an ordinary one to compare it with.
 import math { pi }
-import ./cables { Cable }
 import ./clearance { Sweep, is_in_the_open, keeps_clear, lands_clear, reaches }
-import ./forecast { Forecast, Strike }
-import ./jobs { CableError, Job }
+import ./forecast { Strike }
+import ./jobs { Job }
 import ./moves { Move }
 import ./planning/refusals { Refusal }
 import ./site { Obstacle, Site }
+import ./trials { Trial, Trials, tries_each_cable }
 import ./trolley { Split, Traverse }
 import ./units { Length, Meters }
-import ./worst_cable
-
-// The cables that are always tried and shown, as shares of the job's cable error.
-const trial_shares = [-1.0, -0.5, 0.0, 0.5, 1.0]
 
 // If the lowest lift isn't safe, higher ones are tried, in this many steps to the top.
 const lift_steps = 20
 
-// Sway is printed to the millimeter, so a smaller difference isn't worth showing.
-const visible_sway = 0.001
-
 // Pulses count as half a swing apart if they're off by no more than this share of half a swing.
 const spacing_tolerance = 0.02
-
-// What both moves would do on one cable.
-pub data Trial { cable: Cable, timed: Forecast, ordinary: Forecast }
 
 pub type LiftReason =
   | asked_for
@@ -34,25 +24,9 @@ pub type LiftReason =
 pub data Plan {
   timed: Move,
   ordinary: Move,
-  trials: List<Trial>,  // on the evenly spaced cables, and then the worst shorter and longer ones
-  sweep: Sweep,         // what the lift has to keep clear
+  trials: Trials,
   ordinary_strike: Strike?,
   lift_reason: LiftReason,
-}
-
-// The trial whose cable is just as it was measured.
-pub fn Plan.as_measured(self) -> Trial {
-  @trials.first_where(trial => trial.cable.is_as_measured()) else panic("one trial has no error")
-}
-
-// The evenly spaced trials, and any other that leaves more sway than they do, by length of cable.
-pub fn Plan.shown_trials(self) -> List<Trial> {
-  (even, worst) = (@trials[..trial_shares.size], @trials[trial_shares.size..])
-  telling = worst.filter(trial => {
-    even.all(other => trial.timed.leftover > other.timed.leftover + visible_sway)
-  })
-
-  (even + telling).sorted_by(trial => trial.cable.percent)
 }
 
 // The seconds that a swing takes during the traverse.
@@ -101,7 +75,7 @@ pub fn plan(job: Job) -> Plan {
   }
 
   claim if succeeds {
-    starts_clear(job.site) and every trial in result.trials { is_safe(job, trial) }
+    starts_clear(job.site) and every trial in result.trials.all() { is_safe(job, trial) }
   }
 
   // If the lowest clear lift is refused and a higher one is made, the plan says why, unless the
@@ -166,7 +140,7 @@ fn DeadEnd.reason_for(self, job: Job, found: Candidate) -> LiftReason {
 
   // What went wrong further up is no reason, but a thing that this lift passes beside is.
   beside = @near_misses.last_where(miss => {
-    miss.height < height and found.sweep.rise_over(miss.obstacle, job.clearance) > 0
+    miss.height < height and found.trials.sweep().rise_over(miss.obstacle, job.clearance) > 0
   }) else return :clears_the_way
 
   :higher_than_needed(Refusal.too_close(beside.obstacle).reason(job))
@@ -188,12 +162,12 @@ fn DeadEnd.blame(self, job: Job) -> Refusal {
 }
 
 // Both moves at one height and what they would do, whether or not that's safe.
-data Candidate { timed: Move, ordinary: Move, trials: List<Trial>, sweep: Sweep }
+data Candidate { timed: Move, ordinary: Move, trials: Trials }
 
 fn Candidate.into_plan(take self, take lift_reason: LiftReason) -> Plan {
-  Candidate { timed, ordinary, trials, sweep } = take self
+  Candidate { timed, ordinary, trials } = take self
   ordinary_strike = forecast.first_strike(ordinary)
-  Plan { timed, ordinary, trials, sweep, ordinary_strike, lift_reason }
+  Plan { timed, ordinary, trials, ordinary_strike, lift_reason }
 }
 
 fn try_asked(job: Job, lift: Length) -> Candidate {
@@ -206,8 +180,8 @@ fn try_asked(job: Job, lift: Length) -> Candidate {
   // This comes before any simulation, since there's no lowering from below where the pane ends.
   check_way(job, lift, Sweep { ..still_sweep(site, site.destination), bottom: height })
   made = try_height(job, height)
-  check_way(job, lift, made.sweep)
-  check_landings(job, made.trials)
+  check_way(job, lift, made.trials.sweep())
+  check_landings(job, made.trials.all())
   made
 }
 
@@ -235,22 +209,22 @@ fn try_lowest(job: Job, least: Meters) -> Candidate {
   var height = least, near_misses = List<NearMiss>()
   {
     var made = try_height(job, height)
-    while made.sweep.missing_height(job.site.obstacles, job.clearance) is not none {
+    while made.trials.sweep().missing_height(job.site.obstacles, job.clearance) is not none {
       invariant is_prediction(job, made) and made.timed.travel_height == height
       invariant try_height(job, height) returns same and identical(same, made)
       invariant every miss in near_misses {
         goes_wrong(job, miss.height, :too_close(miss.obstacle))
       }
 
-      if beside_the_route(job, made.sweep) is some(obstacle) {
+      if beside_the_route(job, made.trials.sweep()) is some(obstacle) {
         near_misses.push(NearMiss { height, obstacle })
       }
 
-      height = next_height(job, height, made.sweep)
+      height = next_height(job, height, made.trials.sweep())
       made = try_height(job, height)
     }
 
-    check_landings(job, made.trials)
+    check_landings(job, made.trials.all())
     made
   } catch refusal {
     fail DeadEnd { height, refusal, near_misses }
@@ -267,9 +241,11 @@ fn try_higher(job: Job, least: Meters) -> Candidate? {
     if height <= least { continue }
 
     made = try_height(job, height) catch _ { continue }
-    if made.sweep.missing_height(job.site.obstacles, job.clearance) is not none { continue }
+    if made.trials.sweep().missing_height(job.site.obstacles, job.clearance) is not none {
+      continue
+    }
 
-    check_landings(job, made.trials) catch _ { continue }
+    check_landings(job, made.trials.all()) catch _ { continue }
     return made
   }
 
@@ -283,15 +259,18 @@ fn try_height(job: Job, height: Meters) -> Candidate {
 
   timed = move_at(job, height, job.split)
   ordinary = move_at(job, height, :whole)
-  trials = try_cables(timed, ordinary, job.cable_error)
-  Candidate { timed, ordinary, trials, sweep: swept_by(trials) }
+  trials = Trials(timed, ordinary, job.cable_error) catch forecast.WildSwing(_) {
+    fail Refusal.too_wild
+  }
+
+  Candidate { timed, ordinary, trials }
 }
 
 // The report says that the timed move hits nothing. So on any of the cables, no point that it's
 // predicted to reach is on the floor, in an obstacle or on its surface.
 pub proof fn the_timed_move_hits_nothing(job: Job, x: Meters, y: Meters) {
   claim if plan(job) returns made {
-    every trial in made.trials {
+    every trial in made.trials.all() {
       if reaches(trial.timed.crossing, x, y) or reaches(trial.timed.landing, x, y) {
         is_in_the_open(job.site.obstacles, x, y)
       }
@@ -323,27 +302,24 @@ spec fn is_first_try(site: Site, height: Meters, sweep: Sweep) -> Bool {
 
 // The moves are the job's, at one height, and the rest is what they would do.
 spec fn is_prediction(job: Job, made: Candidate) -> Bool {
-  Candidate { timed, ordinary, trials, sweep } = made
+  Candidate { timed, ordinary, trials } = made
   is_for(job, timed, job.split)
     and is_for(job, ordinary, :whole)
     and ordinary.travel_height == timed.travel_height
     and tries_each_cable(trials, timed, ordinary, job.cable_error)
-    and every trial in trials {
-      covers(sweep, trial.timed.crossing) and sweep.bottom <= trial.ordinary.crossing.bottom
-    }
 }
 
 spec fn is_acceptable(job: Job, made: Candidate) -> Bool {
   is_prediction(job, made)
     and is_in_range(job, made.timed.travel_height)
-    and every trial in made.trials { is_safe(job, trial) }
+    and every trial in made.trials.all() { is_safe(job, trial) }
 }
 
 // With the pane carried at this height, the moves can't be made, or cross or land as it says.
 spec fn goes_wrong(job: Job, height: Meters, refusal: Refusal) -> Bool {
   if try_height(job, height) returns made {
-    (refusal is :too_close(obstacle) and comes_too_near(job, made.sweep, obstacle))
-      or (check_landings(job, made.trials) fails Refusal(found) and identical(found, refusal))
+    (refusal is :too_close(obstacle) and comes_too_near(job, made.trials.sweep(), obstacle))
+      or (check_landings(job, made.trials.all()) fails Refusal(found) and identical(found, refusal))
   } else {
     try_height(job, height) fails Refusal(found) and identical(found, refusal)
   }
@@ -366,29 +342,6 @@ spec fn is_faithful(job: Job, dead_end: DeadEnd) -> Bool {
   DeadEnd { height, refusal, near_misses } = dead_end
   (refusal is :lift_too_high(_, _) or goes_wrong(job, height, refusal))
     and every miss in near_misses { goes_wrong(job, miss.height, :too_close(miss.obstacle)) }
-}
-
-// Each trial is what these two moves would do on its own cable, and no cable is left out. The
-// shares are written out again, so that a slip in `trial_shares` is noticed.
-spec fn tries_each_cable(trials: [Trial], timed: Move, ordinary: Move, error: CableError) -> Bool {
-  cable = F64(timed.site.cable - timed.lift())
-  shares = [-1.0, -0.5, 0.0, 0.5, 1.0]
-  are_predictions = every trial in trials {
-    extra = cable * trial.cable.percent / 100.0
-    identical(trial.cable.length(timed), cable + extra)
-      and forecast.predict(timed, extra) returns timed_forecast
-      and identical(trial.timed, timed_forecast)
-      and forecast.predict(ordinary, extra) returns ordinary_forecast
-      and identical(trial.ordinary, ordinary_forecast)
-  }
-
-  are_predictions
-    and trials.size == 7
-    and identical(trials[5].cable, worst_cable.find(timed, -error))
-    and identical(trials[6].cable, worst_cable.find(timed, error))
-    and every index in 0..5 {
-      identical(trials[index].cable.percent, shares[index] * F64(error))
-    }
 }
 
 // The timed pane keeps its distance as it crosses and as it's lowered. The ordinary one crosses as
@@ -526,42 +479,4 @@ fn move_at(job: Job, travel_height: Meters, split: Split) -> Move {
 
   if move.is_too_slow_to_show() { fail Refusal.too_slow }
   move
-}
-
-fn try_cables(timed: Move, ordinary: Move, cable_error: CableError) -> List<Trial> {
-  claim if succeeds { tries_each_cable(result, timed, ordinary, cable_error) }
-
-  var tried = trial_shares.map(share => Cable { percent: share * F64(cable_error) })
-  tried.push(worst_cable.find(timed, -cable_error))
-  tried.push(worst_cable.find(timed, cable_error))
-  tried.map(cable => {
-    extra = cable.extra(timed)
-    Trial {
-      cable,
-      timed: forecast.predict(timed, extra),
-      ordinary: forecast.predict(ordinary, extra),
-    }
-  }) catch forecast.WildSwing(_) {
-    fail Refusal.too_wild
-  }
-}
-
-// Covers each timed traverse, and goes as low as a corner dips in an ordinary one. So one lift
-// takes both moves over whatever is on the way.
-fn swept_by(trials: [Trial]) -> Sweep {
-  claim every trial in trials {
-    covers(result, trial.timed.crossing) and result.bottom <= trial.ordinary.crossing.bottom
-  }
-
-  var sweep = trials[0].timed.crossing
-  for trial in trials {
-    sweep = sweep.join(trial.timed.crossing)
-    sweep.bottom = min(sweep.bottom, trial.ordinary.crossing.bottom)
-  }
-
-  sweep
-}
-
-spec fn covers(outer: Sweep, inner: Sweep) -> Bool {
-  outer.left <= inner.left and inner.right <= outer.right and outer.bottom <= inner.bottom
 }

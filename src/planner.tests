@@ -1,4 +1,5 @@
 import math { pi }
+import ./forecast { Forecast }
 import ./picture/page
 import ./report
 import ./samples { frequency, long_haul, trace_edge, van, wall, yard }
@@ -7,14 +8,14 @@ import ./units { Motors, meters }
 
 test "the pane is lifted over the van, with room for a dipping corner, and not over the wall" {
   made = plan(yard)
-  expect 2.75 < made.timed.travel_height < 2.85 and 2.7 <= made.sweep.bottom <= 2.705
+  expect 2.75 < made.timed.travel_height < 2.85 and 2.7 <= made.trials.sweep().bottom <= 2.705
   expect made.ordinary.travel_height == made.timed.travel_height
   expect made.ordinary_strike is some(strike) and strike.obstacle == wall
 }
 
 test "three pulses forgive a wrong cable more than two do" {
-  three = plan(yard).shown_trials()
-  two = plan(Job { ..yard, split: :in_two }).shown_trials()
+  three = plan(yard).trials.shown()
+  two = plan(Job { ..yard, split: :in_two }).trials.shown()
   expect three.map(trial => trial.cable.percent) == [-10.0, -5.0, 0.0, 5.0, 10.0]
   expect three.all(trial => trial.timed.leftover < trial.ordinary.leftover / 200.0)
   expect two.all(trial => trial.timed.leftover < trial.ordinary.leftover / 15.0)
@@ -23,7 +24,7 @@ test "three pulses forgive a wrong cable more than two do" {
 }
 
 test "the trials include the widest sway, even if evenly spaced cables all miss it" {
-  expect plan(long_haul).trials.any(trial => trial.timed.leftover > 0.246)
+  expect plan(long_haul).trials.all().any(trial => trial.timed.leftover > 0.246)
 }
 
 test "a move that hits a wall on a cable within the error is refused" {
@@ -43,8 +44,9 @@ test "a move to the left mirrors one to the right" {
     [van, wall].map(each => Obstacle { ..each, left: -each.right, right: -each.left })
   (left, right) = (plan(job), plan(yard))
   expect left.timed.travel_height == right.timed.travel_height
-  expect left.sweep.left == -right.sweep.right and left.sweep.right == -right.sweep.left
-  expect left.as_measured().ordinary.leftover == right.as_measured().ordinary.leftover
+  expect left.trials.sweep().left == -right.trials.sweep().right
+  expect left.trials.sweep().right == -right.trials.sweep().left
+  expect left.trials.as_measured().ordinary.leftover == right.trials.as_measured().ordinary.leftover
 }
 
 test "the pane is lifted above a post that only its swing would come near" {
@@ -281,7 +283,7 @@ test "any roomy job gets a plan that keeps its clearance and leaves little sway"
   job.motors.tick_ms = 10 * tick
 
   made = plan(job)
-  for trial in made.trials {
+  for trial in made.trials.all() {
     extra = trial.cable.length(made.timed) - F64(job.site.cable - made.timed.lift())
     expect_timed_gap(job, made.timed, extra)
     expect_ordinary_gap(job, made.ordinary, extra, obstacles)
@@ -349,7 +351,7 @@ fn Sketch.job(self) -> Job {
 fn extra_cables(job: Job, made: Plan) -> List<F64> {
   cable = F64(job.site.cable - made.timed.lift())
   List.filled_by(5, index => cable * F64((index - 2) * job.cable_error) / 200.0)
-    + made.trials[5..].map(trial => cable * trial.cable.percent / 100.0)
+    + made.trials.worst().map(trial => cable * trial.cable.percent / 100.0)
 }
 
 test "a job keeps its clearance in either direction, between any heights, on two pulses or three" (
@@ -358,13 +360,13 @@ test "a job keeps its clearance in either direction, between any heights, on two
   set_time_limit(120s)
   job = sketch.job()
   made = plan(job)
-  expect made.trials.all(trial => trial.cable.percent.abs() <= F64(job.cable_error))
+  expect made.trials.all().all(trial => trial.cable.percent.abs() <= F64(job.cable_error))
   for extra in extra_cables(job, made) {
     expect_timed_gap(job, made.timed, extra)
     expect_ordinary_gap(job, made.ordinary, extra, job.site.obstacles)
   }
 
-  for trial in made.trials { expect_textbook_sway(job, made, trial) }
+  for trial in made.trials.all() { expect_textbook_sway(job, made, trial) }
 }
 
 // How far from the pickup the timed pane's edge goes, toward the destination and past it.
@@ -436,8 +438,8 @@ test "no cable within the error sways or reaches much further than those that ar
   job.clearance = 0.5
 
   made = plan(job)
-  var sway = 0.0, tried = made.sweep
-  for trial in made.trials {
+  var sway = 0.0, tried = made.trials.sweep()
+  for trial in made.trials.all() {
     sway = max(sway, trial.timed.leftover)
     tried = tried.join(trial.timed.landing)
   }
@@ -449,7 +451,7 @@ test "no cable within the error sways or reaches much further than those that ar
     expect other.leftover <= sway + slack
     expect F64(tried.left - reached.left) <= slack and F64(reached.right - tried.right) <= slack
     expect F64(tried.bottom - reached.bottom) <= slack
-    expect F64(made.sweep.bottom - other.crossing.bottom) <= slack
+    expect F64(made.trials.sweep().bottom - other.crossing.bottom) <= slack
   }
 }
 
@@ -457,7 +459,7 @@ test "no cable within the error sways or reaches much further than those that ar
 fn Sketch.wall_for(self, job: Job, lift: Meters) -> Obstacle {
   (timed, ordinary) = (move_at(job, lift, job.split), move_at(job, lift, :whole))
   var reach: Meters = 0
-  for trial in try_cables(timed, ordinary, job.cable_error) {
+  for trial in Trials(timed, ordinary, job.cable_error).all() {
     swept = trial.timed.crossing.join(trial.timed.landing)
     reach = max(reach, max(-swept.left, swept.right))
   }

@@ -148,7 +148,7 @@ fn attempt_commands(attempt: Attempt) -> Text {
 
 fn trials(plan: Plan, attempt: Attempt?) -> Text {
   var rows: List<List<Text>> = [["cable", "length", "ordinary", "timed"]]
-  for trial in plan.shown_trials() {
+  for trial in plan.trials.shown() {
     rows.push([
       cable_name(trial.cable),
       "{trial.cable.length(plan.timed).to_fixed(3)} m",

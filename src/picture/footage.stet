@@ -67,7 +67,7 @@ pub fn Footage.new(plan: Plan, attempt: Attempt? = none) -> Footage {
   var ticks = plan.timed.watched_until()  // The timed move is longer than the ordinary one.
   if attempt is some(tried) { ticks = max(ticks, tried.move.watched_until()) }
 
-  (measured, trials) = (plan.as_measured(), plan.shown_trials())
+  (measured, trials) = (plan.trials.as_measured(), plan.trials.shown())
   ordinary = Shot(
     :ordinary,
     plan.ordinary,

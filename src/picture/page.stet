@@ -70,7 +70,7 @@ pub fn draw(plan: Plan, attempt: Attempt? = none) -> Text {
     charts.lever(shot.move, footage),
     charts.pulse_swings(shot, footage),
     charts.sway(shot, footage),
-    trial_bars.draw(plan.shown_trials(), shot, footage),
+    trial_bars.draw(plan.trials.shown(), shot, footage),
   ])
   cards =
     List.filled_by(sections.size, index => card(footage.shots[index], sections[index], sections))

@@ -1,6 +1,6 @@
 // A bar for the sway that's left on each of the wrong cables.
-import ../planner { Trial }
 import ../report { cable_name, centimeters }
+import ../trials { Trial }
 import ./footage { Footage, Shot }
 import ./svg { Area, Section, section_width }
 
