@@ -1,9 +1,10 @@
 // What comes of an apprentice's pulses, beside a plan. The attempt may hit anything.
 import ./cables { Cable }
 import ./drive { Drive, Unfinished }
-import ./forecast { Strike }
+import ./forecast { Strike, WildSwing }
 import ./moves { Move, WhatIf }
-import ./planner { Plan }
+import ./planning/candidates { Candidate }
+import ./plans { Plan }
 import ./trolley { Pulse }
 import ./units { Meters, Position, meters }
 
@@ -52,33 +53,34 @@ pub fn Refusal.explain(self) -> Text {
 pub fn try_out(plan: Plan, pulses: [Pulse]) -> Attempt {
   // It has the plan's site, lift and lowering, and these pulses drive the plan's motors.
   claim if succeeds {
-    identical(result.move, Move { ..plan.timed, run: result.move.run })
+    identical(result.move, Move { ..plan.chosen.timed, run: result.move.run })
   }
 
   claim if succeeds {
+    planned = plan.chosen.timed
     result.move.run is :driven(run)
-      and Drive(pulses, plan.timed.run.motors(), plan.timed.site.destination) returns asked_for
+      and Drive(pulses, planned.run.motors(), planned.site.destination) returns asked_for
       and run == asked_for
   }
 
   // No cable that's shown is left out.
-  claim if succeeds and plan.trials.shown() returns shown {
+  claim if succeeds and plan.chosen.trials.shown() returns shown {
     result.outcomes.size == shown.size and every index in 0..shown.size {
       is_outcome(result.outcomes[index], result.move, shown[index].cable.percent)
     }
   }
 
-  destination = plan.timed.site.destination
-  drive = Drive(pulses, plan.timed.run.motors(), destination) catch unfinished {
+  Candidate { timed, trials, .. } = plan.chosen
+  destination = timed.site.destination
+  drive = Drive(pulses, timed.run.motors(), destination) catch unfinished {
     fail Refusal.unfinished(unfinished)
   }
 
   if drive.goes_over(longest_travel) { fail Refusal.too_far }
-  move = Move { ..plan.timed, run: :driven(drive) }
+  move = Move { ..timed, run: :driven(drive) }
   if move.is_too_slow_to_show() { fail Refusal.too_slow }
 
-  outcomes = plan.trials.shown()
-      .map(trial => try_cable(move, trial.cable)) catch forecast.WildSwing(_) {
+  outcomes = trials.shown().map(trial => try_cable(move, trial.cable)) catch WildSwing(_) {
     fail Refusal.too_wild
   }
 

@@ -45,7 +45,7 @@ test "a hit on just the last cable is told" {
 test "it's tried on the cables that the plan shows" {
   percents = attempt_at(long_haul, on_time).outcomes.map(outcome => outcome.cable.percent)
   expect percents.size > 5
-  expect percents == planner.plan(long_haul).trials.shown().map(trial => trial.cable.percent)
+  expect percents == planner.plan(long_haul).chosen.trials.shown().map(trial => trial.cable.percent)
 }
 
 test "an attempt has to move, and to stop" {
@@ -122,7 +122,7 @@ test "an attempt with the ordinary move's commands is told the same first hit" (
   plan = planner.plan(job)
   twin = try_out(plan, timings.read("push 100% at 0 for 1\nbrake 100% at 7 for 1", 20))
   expect twin.move.run.pulses().map(pulse => (pulse.start, pulse.end))
-    == plan.ordinary.run.pulses().map(pulse => (pulse.start, pulse.end))
+    == plan.chosen.ordinary.run.pulses().map(pulse => (pulse.start, pulse.end))
   expect plan.ordinary_strike == twin.as_measured().strike
   expect plan.ordinary_strike is not none
 }

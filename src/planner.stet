@@ -1,66 +1,37 @@
 // Plans a job's timed move, and an ordinary one to compare it with.
-import math { pi }
 import ./clearance { Sweep, is_in_the_open, keeps_clear, lands_clear, reaches }
-import ./forecast { Strike }
+import ./forecast
 import ./jobs { Job }
 import ./moves { Move }
+import ./planning/candidates { Candidate, check_landings, try_height }
 import ./planning/refusals { Refusal }
+import ./plans { LiftReason, Plan }
 import ./site { Obstacle, Site }
-import ./trials { Trial, Trials, tries_each_cable }
-import ./trolley { Split, Traverse }
+import ./trials { Trial, tries_each_cable }
+import ./trolley { Split }
 import ./units { Length, Meters }
 
 // If the lowest lift isn't safe, higher ones are tried, in this many steps to the top.
 const lift_steps = 20
 
-// Pulses count as half a swing apart if they're off by no more than this share of half a swing.
-const spacing_tolerance = 0.02
-
-pub type LiftReason =
-  | asked_for
-  | clears_the_way
-  | higher_than_needed(Text)  // with what's wrong with the lowest lift
-
-pub data Plan {
-  timed: Move,
-  ordinary: Move,
-  trials: Trials,
-  ordinary_strike: Strike?,
-  lift_reason: LiftReason,
-}
-
-// The seconds that a swing takes during the traverse.
-pub fn Plan.period(self) -> F64 { moves.hanging_at(@timed.site, @timed.travel_height).period() }
-
-pub fn Plan.timed_run(self) -> Traverse {
-  :planned(run) = @timed.run else panic("the timed move is a planned one")
-  run
-}
-
-// The seconds from the start of one timed pulse to the start of the next.
-pub fn Plan.spacing(self) -> F64 { @timed.seconds(@timed_run().gap) }
-
-// The share of one full push's swing that the timed pushes leave, or none if they're half a swing
-// apart.
-pub fn Plan.uncanceled_share(self) -> F64? {
-  half_swing = @period() / 2.0
-  if (@spacing() - half_swing).abs() <= spacing_tolerance * half_swing { return none }
-  (pi * @spacing() / @period()).cos().abs().powi(@timed_run().split.pulses - 1)
-}
-
 // Takes the job's lift if that's safe. If it gives none, finds a low one that is.
 pub fn plan(job: Job) -> Plan {
   // Both moves do this job, with one lift that the hoist can make.
   claim if succeeds {
-    is_for(job, result.timed, job.split) and is_for(job, result.ordinary, :whole)
+    is_for(job, result.chosen.timed, job.split) and is_for(job, result.chosen.ordinary, :whole)
   }
 
-  claim if succeeds { result.ordinary.travel_height == result.timed.travel_height }
-  claim if succeeds { is_above_both_ends(job, result.timed.travel_height) }
-  claim if succeeds { job.site.cable - result.timed.lift() >= job.shortest_cable }
+  claim if succeeds {
+    result.chosen.ordinary.travel_height == result.chosen.timed.travel_height
+  }
+
+  claim if succeeds { is_above_both_ends(job, result.chosen.timed.travel_height) }
+  claim if succeeds {
+    job.site.cable - result.chosen.timed.lift() >= job.shortest_cable
+  }
 
   // A lift that's asked for is the one that's made, and no other is said to have been asked for.
-  claim if succeeds and job.lift is some(lift) { result.timed.lift() == lift }
+  claim if succeeds and job.lift is some(lift) { result.chosen.timed.lift() == lift }
   claim if succeeds { (result.lift_reason is :asked_for) == (job.lift is not none) }
 
   // One that would leave too little cable is refused for that, whatever else is wrong.
@@ -70,12 +41,13 @@ pub fn plan(job: Job) -> Plan {
 
   // What's predicted is predicted of these very moves, and it's safe on every cable.
   claim if succeeds {
-    tries_each_cable(result.trials, result.timed, result.ordinary, job.cable_error)
-      and identical(result.ordinary_strike, forecast.first_strike(result.ordinary))
+    tries_each_cable(
+      result.chosen.trials, result.chosen.timed, result.chosen.ordinary, job.cable_error,
+    ) and identical(result.ordinary_strike, forecast.first_strike(result.chosen.ordinary))
   }
 
   claim if succeeds {
-    starts_clear(job.site) and every trial in result.trials.all() { is_safe(job, trial) }
+    starts_clear(job.site) and every trial in result.chosen.trials.all() { is_safe(job, trial) }
   }
 
   // If the lowest clear lift is refused and a higher one is made, the plan says why, unless the
@@ -83,7 +55,7 @@ pub fn plan(job: Job) -> Plan {
   claim if succeeds and job.lift is none { try_lowest called }
   claim if succeeds {
     every try_lowest(_, _) failed dead_end {
-      if dead_end.height < result.timed.travel_height {
+      if dead_end.height < result.chosen.timed.travel_height {
         if dead_end.refusal is :lift_too_high(_, _) {
           result.lift_reason is :clears_the_way
         } else {
@@ -96,7 +68,7 @@ pub fn plan(job: Job) -> Plan {
   // Whatever is said of the lowest lift really goes wrong with one that's lower than the plan's.
   claim if succeeds and try_lowest returned _ { result.lift_reason is :clears_the_way }
   claim if succeeds and result.lift_reason is :higher_than_needed(told) {
-    is_true_below(job, result.timed.travel_height, told)
+    is_true_below(job, result.chosen.timed.travel_height, told)
   }
 
   if job.lift is some(lift) and job.site.cable - lift < job.shortest_cable {
@@ -109,15 +81,15 @@ pub fn plan(job: Job) -> Plan {
   // This refuses a job that no lift could clear, even if it asks for one.
   site = job.site
   least = next_height(job, site.pickup_height(), still_sweep(site, site.destination))
-  if job.lift is some(lift) { return try_asked(job, lift).into_plan(:asked_for) }
+  if job.lift is some(lift) { return Plan(try_asked(job, lift), :asked_for) }
 
   lowest = try_lowest(job, least) catch dead_end {
     found = try_higher(job, least) else fail dead_end.blame(job)
     lift_reason = dead_end.reason_for(job, found)
-    return found.into_plan(lift_reason)
+    return Plan(found, lift_reason)
   }
 
-  lowest.into_plan(:clears_the_way)
+  Plan(lowest, :clears_the_way)
 }
 
 // At this height, only the swing came too near to the obstacle.
@@ -159,15 +131,6 @@ fn DeadEnd.blame(self, job: Job) -> Refusal {
   }
 
   @refusal
-}
-
-// Both moves at one height and what they would do, whether or not that's safe.
-data Candidate { timed: Move, ordinary: Move, trials: Trials }
-
-fn Candidate.into_plan(take self, take lift_reason: LiftReason) -> Plan {
-  Candidate { timed, ordinary, trials } = take self
-  ordinary_strike = forecast.first_strike(ordinary)
-  Plan { timed, ordinary, trials, ordinary_strike, lift_reason }
 }
 
 fn try_asked(job: Job, lift: Length) -> Candidate {
@@ -252,25 +215,11 @@ fn try_higher(job: Job, least: Meters) -> Candidate? {
   none
 }
 
-fn try_height(job: Job, height: Meters) -> Candidate {
-  claim if succeeds {
-    is_prediction(job, result) and result.timed.travel_height == height
-  }
-
-  timed = move_at(job, height, job.split)
-  ordinary = move_at(job, height, :whole)
-  trials = Trials(timed, ordinary, job.cable_error) catch forecast.WildSwing(_) {
-    fail Refusal.too_wild
-  }
-
-  Candidate { timed, ordinary, trials }
-}
-
 // The report says that the timed move hits nothing. So on any of the cables, no point that it's
 // predicted to reach is on the floor, in an obstacle or on its surface.
 pub proof fn the_timed_move_hits_nothing(job: Job, x: Meters, y: Meters) {
   claim if plan(job) returns made {
-    every trial in made.trials.all() {
+    every trial in made.chosen.trials.all() {
       if reaches(trial.timed.crossing, x, y) or reaches(trial.timed.landing, x, y) {
         is_in_the_open(job.site.obstacles, x, y)
       }
@@ -278,7 +227,7 @@ pub proof fn the_timed_move_hits_nothing(job: Job, x: Meters, y: Meters) {
   }
 }
 
-spec fn is_for(job: Job, move: Move, split: Split) -> Bool {
+pub spec fn is_for(job: Job, move: Move, split: Split) -> Bool {
   move.site == job.site
     and move.run is :planned(run)
     and run.destination == job.site.destination
@@ -301,7 +250,7 @@ spec fn is_first_try(site: Site, height: Meters, sweep: Sweep) -> Bool {
 }
 
 // The moves are the job's, at one height, and the rest is what they would do.
-spec fn is_prediction(job: Job, made: Candidate) -> Bool {
+pub spec fn is_prediction(job: Job, made: Candidate) -> Bool {
   Candidate { timed, ordinary, trials } = made
   is_for(job, timed, job.split)
     and is_for(job, ordinary, :whole)
@@ -441,42 +390,4 @@ fn next_height(job: Job, height: Meters, sweep: Sweep) -> Meters {
   }
 
   fail Refusal.lift_too_high(needed: raised - site.pickup_height(), over: over)
-}
-
-fn check_landings(job: Job, trials: [Trial]) {
-  claim succeeds == every trial in trials {
-    lands_clear(trial.timed.landing, job.site.obstacles, job.site.landing_height(), job.clearance)
-  }
-
-  ground = job.site.landing_height()
-  for trial in trials {
-    sweep = trial.timed.landing
-    if sweep.tallest_near(job.site.obstacles, job.clearance) is some(tallest)
-        and tallest.height > ground {
-      fail Refusal.too_close(tallest)
-    }
-
-    if sweep.bottom <= ground { fail Refusal.sways_into_landing }
-  }
-}
-
-fn move_at(job: Job, travel_height: Meters, split: Split) -> Move {
-  claim if succeeds {
-    is_for(job, result, split) and result.travel_height == travel_height
-  }
-
-  period = moves.hanging_at(job.site, travel_height).period()
-  half_swing = period / 2.0 / job.motors.seconds(1)
-  if half_swing < 2.0 { fail Refusal.tick_too_long(period) }
-
-  gap = half_swing.round().to_int() else panic("a swing takes a finite time")
-  move = Move {
-    site: job.site,
-    run: :planned(Traverse(job.site.destination, job.motors, split, u32(gap))),
-    travel_height,
-    end_height: job.site.landing_height() + job.clearance,
-  }
-
-  if move.is_too_slow_to_show() { fail Refusal.too_slow }
-  move
 }

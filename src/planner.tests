@@ -1,21 +1,24 @@
 import math { pi }
 import ./forecast { Forecast }
 import ./picture/page
+import ./planning/candidates { move_at }
 import ./report
 import ./samples { frequency, long_haul, trace_edge, van, wall, yard }
 import ./site { Pane }
+import ./trials { Trials }
 import ./units { Motors, meters }
 
 test "the pane is lifted over the van, with room for a dipping corner, and not over the wall" {
   made = plan(yard)
-  expect 2.75 < made.timed.travel_height < 2.85 and 2.7 <= made.trials.sweep().bottom <= 2.705
-  expect made.ordinary.travel_height == made.timed.travel_height
+  expect 2.75 < made.chosen.timed.travel_height < 2.85
+    and 2.7 <= made.chosen.trials.sweep().bottom <= 2.705
+  expect made.chosen.ordinary.travel_height == made.chosen.timed.travel_height
   expect made.ordinary_strike is some(strike) and strike.obstacle == wall
 }
 
 test "three pulses forgive a wrong cable more than two do" {
-  three = plan(yard).trials.shown()
-  two = plan(Job { ..yard, split: :in_two }).trials.shown()
+  three = plan(yard).chosen.trials.shown()
+  two = plan(Job { ..yard, split: :in_two }).chosen.trials.shown()
   expect three.map(trial => trial.cable.percent) == [-10.0, -5.0, 0.0, 5.0, 10.0]
   expect three.all(trial => trial.timed.leftover < trial.ordinary.leftover / 200.0)
   expect two.all(trial => trial.timed.leftover < trial.ordinary.leftover / 15.0)
@@ -24,12 +27,12 @@ test "three pulses forgive a wrong cable more than two do" {
 }
 
 test "the trials include the widest sway, even if evenly spaced cables all miss it" {
-  expect plan(long_haul).trials.all().any(trial => trial.timed.leftover > 0.246)
+  expect plan(long_haul).chosen.trials.all().any(trial => trial.timed.leftover > 0.246)
 }
 
 test "a move that hits a wall on a cable within the error is refused" {
   var job = Job { ..long_haul, shortest_cable: 5.7 }
-  var timed = plan(job).timed
+  var timed = plan(job).chosen.timed
   timed.site.obstacles.push(Obstacle { left: 116.245, right: 117, height: 7 })
   expect forecast.first_strike(timed, -0.26 * F64(job.site.cable - timed.lift())) is not none
 
@@ -43,18 +46,19 @@ test "a move to the left mirrors one to the right" {
   job.site.obstacles =
     [van, wall].map(each => Obstacle { ..each, left: -each.right, right: -each.left })
   (left, right) = (plan(job), plan(yard))
-  expect left.timed.travel_height == right.timed.travel_height
-  expect left.trials.sweep().left == -right.trials.sweep().right
-  expect left.trials.sweep().right == -right.trials.sweep().left
-  expect left.trials.as_measured().ordinary.leftover == right.trials.as_measured().ordinary.leftover
+  expect left.chosen.timed.travel_height == right.chosen.timed.travel_height
+  expect left.chosen.trials.sweep().left == -right.chosen.trials.sweep().right
+  expect left.chosen.trials.sweep().right == -right.chosen.trials.sweep().left
+  expect left.chosen.trials.as_measured().ordinary.leftover
+    == right.chosen.trials.as_measured().ordinary.leftover
 }
 
 test "the pane is lifted above a post that only its swing would come near" {
   var job = yard
   job.site.obstacles = [Obstacle { left: -2, right: -1.2, height: 4 }]
-  expect plan(job).timed.travel_height > 4.2
+  expect plan(job).chosen.timed.travel_height > 4.2
   job.site.obstacles = [Obstacle { left: -2, right: -1.25, height: 4 }]
-  expect plan(job).timed.travel_height < 0.3
+  expect plan(job).chosen.timed.travel_height < 0.3
 }
 
 test "a wall that only a try at a lower height would come near doesn't change the plan" {
@@ -69,7 +73,7 @@ test "a wall that only a try at a lower height would come near doesn't change th
   job.motors = Motors { speed: 0.5, acceleration: 0.2, hoist_speed: 0.6, tick_ms: 10 }
   in_the_open = plan(job)
   job.site.obstacles.push(Obstacle { left: 7.965, right: 30, height: each(20, 6, 1) })
-  expect plan(job).trials == in_the_open.trials
+  expect plan(job).chosen.trials == in_the_open.chosen.trials
 }
 
 test "a job that has room beside a tall wall isn't refused beside a lower one" {
@@ -83,7 +87,7 @@ test "a job that has room beside a tall wall isn't refused beside a lower one" {
 
   job.motors = Motors { ..job.motors, speed: 1.5, acceleration: 1.5 }
   job.site.obstacles.push(Obstacle { left: 18.308, right: 30, height: each(20, 9.1) })
-  expect plan(job).timed.travel_height < 0.5
+  expect plan(job).chosen.timed.travel_height < 0.5
 }
 
 test "a job that has a plan over a block isn't refused once the block is gone" {
@@ -100,7 +104,7 @@ test "the pane goes from the top of a truck to the top of a scaffold" {
     Obstacle { left: -2, right: 2, height: 1 },
     Obstacle { left: 8, right: 12, height: 4 },
   ]
-  timed = plan(job).timed
+  timed = plan(job).chosen.timed
   expect timed.end_height == 4.2 and timed.lift() == timed.travel_height - 1
 }
 
@@ -112,7 +116,7 @@ test "the pane can start and end where two platforms meet" {
     Obstacle { left: 7, right: 10, height: 2 },
     Obstacle { left: 10, right: 13, height: 2 },
   ]
-  timed = plan(job).timed
+  timed = plan(job).chosen.timed
   expect timed.end_height == 2.2 and timed.lift() == timed.travel_height - 1
 }
 
@@ -146,7 +150,7 @@ test "a lift that the hoist can't make is refused, even if only the swing calls 
 test "the lift may leave exactly the shortest cable, counted from where the pane stood" {
   var job = yard
   job.site.obstacles.push(Obstacle { left: -2, right: 2, height: 1 })
-  job.shortest_cable = job.site.cable - plan(job).timed.lift()
+  job.shortest_cable = job.site.cable - plan(job).chosen.timed.lift()
   expect job.shortest_cable > 4
   expect plan(job) succeeds
   job.shortest_cable += 0.001
@@ -156,7 +160,7 @@ test "the lift may leave exactly the shortest cable, counted from where the pane
 test "the pane may start right against something, and is lifted over it" {
   post =
     each(Obstacle { left: 1, right: 2, height: 3 }, Obstacle { left: -2, right: -1, height: 3 })
-  expect plan_with(job => job.site.obstacles.push(post)).timed.travel_height > 3.2
+  expect plan_with(job => job.site.obstacles.push(post)).chosen.timed.travel_height > 3.2
 }
 
 test "motors that can't be planned for are refused" {
@@ -182,8 +186,8 @@ test "a tick may last a quarter of a swing, and a move an hour" {
 test "a leftover sway that would knock a corner takes a higher lift, or else is refused" {
   var job = Job { ..yard, split: :in_two, cable_error: 30, clearance: 0.01 }
   made = plan(job)
-  expect made.timed.travel_height > 3
-  for extra in extra_cables(job, made) { expect_timed_gap(job, made.timed, extra) }
+  expect made.chosen.timed.travel_height > 3
+  for extra in extra_cables(job, made) { expect_timed_gap(job, made.chosen.timed, extra) }
 
   job.shortest_cable = 3
   expect plan(job) fails :sways_into_landing
@@ -231,20 +235,20 @@ fn expect_ordinary_gap(job: Job, move: Move, extra_cable: F64, obstacles: [Obsta
 // The timed move leaves what small-swing theory gives for the ordinary push and brake, if they're
 // split at the whole tick that's nearest to half a swing.
 fn expect_textbook_sway(job: Job, made: Plan, trial: Trial) {
-  [push, brake] = made.ordinary.run.pulses() else panic("an ordinary move has two pulses")
+  [push, brake] = made.chosen.ordinary.run.pulses() else panic("an ordinary move has two pulses")
   (pane, tick) = (job.site.pane, F64(job.motors.tick_ms) / 1000.0)
-  measured_arm = F64(job.site.cable - made.timed.lift()) + F64(pane.height) / 2.0
+  measured_arm = F64(job.site.cable - made.chosen.timed.lift()) + F64(pane.height) / 2.0
   gap = (pi / frequency(pane, measured_arm) / tick).round()
   expect F64(made.timed_run().gap) == gap
 
-  arm = trial.cable.length(made.timed) + F64(pane.height) / 2.0
+  arm = trial.cable.length(made.chosen.timed) + F64(pane.height) / 2.0
   half_turn = frequency(pane, arm) * tick / 2.0
-  ordinary_angle = 4.0 * made.ordinary.run.acceleration(4) / 9.80665
+  ordinary_angle = 4.0 * made.chosen.ordinary.run.acceleration(4) / 9.80665
     * (half_turn * F64(push.end)).sin() * (half_turn * F64(brake.start)).sin()
   angle = (ordinary_angle * (half_turn * gap).cos().powi(job.split.pulses - 1)).abs()
 
   // A slow lowering keeps arm * angle² / frequency the same. A quick one jolts that a little.
-  low_arm = arm + F64(made.timed.lowering())
+  low_arm = arm + F64(made.chosen.timed.lowering())
   sway = angle * (arm * low_arm * frequency(pane, low_arm) / frequency(pane, arm)).sqrt()
   jolt = F64(job.motors.hoist_speed) / (frequency(pane, arm) * arm)
   expect trial.timed.leftover.is_near(sway, sway * jolt + 0.001)
@@ -283,10 +287,10 @@ test "any roomy job gets a plan that keeps its clearance and leaves little sway"
   job.motors.tick_ms = 10 * tick
 
   made = plan(job)
-  for trial in made.trials.all() {
-    extra = trial.cable.length(made.timed) - F64(job.site.cable - made.timed.lift())
-    expect_timed_gap(job, made.timed, extra)
-    expect_ordinary_gap(job, made.ordinary, extra, obstacles)
+  for trial in made.chosen.trials.all() {
+    extra = trial.cable.length(made.chosen.timed) - F64(job.site.cable - made.chosen.timed.lift())
+    expect_timed_gap(job, made.chosen.timed, extra)
+    expect_ordinary_gap(job, made.chosen.ordinary, extra, obstacles)
     expect_textbook_sway(job, made, trial)
   }
 }
@@ -349,9 +353,9 @@ fn Sketch.job(self) -> Job {
 
 // The evenly spaced cables, and the two that the plan took for the worst.
 fn extra_cables(job: Job, made: Plan) -> List<F64> {
-  cable = F64(job.site.cable - made.timed.lift())
+  cable = F64(job.site.cable - made.chosen.timed.lift())
   List.filled_by(5, index => cable * F64((index - 2) * job.cable_error) / 200.0)
-    + made.trials.worst().map(trial => cable * trial.cable.percent / 100.0)
+    + made.chosen.trials.worst().map(trial => cable * trial.cable.percent / 100.0)
 }
 
 test "a job keeps its clearance in either direction, between any heights, on two pulses or three" (
@@ -360,13 +364,13 @@ test "a job keeps its clearance in either direction, between any heights, on two
   set_time_limit(120s)
   job = sketch.job()
   made = plan(job)
-  expect made.trials.all().all(trial => trial.cable.percent.abs() <= F64(job.cable_error))
+  expect made.chosen.trials.all().all(trial => trial.cable.percent.abs() <= F64(job.cable_error))
   for extra in extra_cables(job, made) {
-    expect_timed_gap(job, made.timed, extra)
-    expect_ordinary_gap(job, made.ordinary, extra, job.site.obstacles)
+    expect_timed_gap(job, made.chosen.timed, extra)
+    expect_ordinary_gap(job, made.chosen.ordinary, extra, job.site.obstacles)
   }
 
-  for trial in made.trials.all() { expect_textbook_sway(job, made, trial) }
+  for trial in made.chosen.trials.all() { expect_textbook_sway(job, made, trial) }
 }
 
 // How far from the pickup the timed pane's edge goes, toward the destination and past it.
@@ -374,7 +378,7 @@ fn furthest_reach(job: Job, made: Plan) -> Meters {
   ahead = F64(job.site.destination).sign()
   var furthest = 0.0
   for extra in extra_cables(job, made) {
-    trace_edge(made.timed, extra, made.timed.watched_until(), (_, x, _) => {
+    trace_edge(made.chosen.timed, extra, made.chosen.timed.watched_until(), (_, x, _) => {
       furthest = max(furthest, ahead * x)
     })
   }
@@ -390,9 +394,9 @@ test "a wall may stand just the clearance beyond the widest swing on any cable, 
   made = plan(job)
   reach = furthest_reach(job, made)
   job.site.obstacles.push(sketch.obstacle(reach + job.clearance, 30, 20))
-  expect plan(job).timed.travel_height == made.timed.travel_height
+  expect plan(job).chosen.timed.travel_height == made.chosen.timed.travel_height
   job.site.obstacles.push(sketch.obstacle(reach + job.clearance - 0.001, 30, 20))
-  job.shortest_cable = job.site.cable - made.timed.lift()  // A higher lift might sway less.
+  job.shortest_cable = job.site.cable - made.chosen.timed.lift()  // A higher lift might sway less.
   expect plan(job) fails :too_close(Obstacle { height: 20, .. })
 }
 
@@ -415,7 +419,7 @@ test "a wall of any height that the plan keeps clear of doesn't change it" (
   without_wall = plan(job)
   reach = furthest_reach(job, without_wall)
   job.site.obstacles.push(sketch.obstacle(reach + job.clearance, 30, ground + halves(wall_height)))
-  expect plan(job).trials == without_wall.trials
+  expect plan(job).chosen.trials == without_wall.chosen.trials
 }
 
 // Forecasts of the timed move on many cables, spread over the job's whole error.
@@ -438,20 +442,20 @@ test "no cable within the error sways or reaches much further than those that ar
   job.clearance = 0.5
 
   made = plan(job)
-  var sway = 0.0, tried = made.trials.sweep()
-  for trial in made.trials.all() {
+  var sway = 0.0, tried = made.chosen.trials.sweep()
+  for trial in made.chosen.trials.all() {
     sway = max(sway, trial.timed.leftover)
     tried = tried.join(trial.timed.landing)
   }
 
   // A quick lowering jolts the sway, by an amount that's a little different on each cable.
   slack = sway / 10.0 + 0.002
-  for other in forecasts_between(job, made.timed, offset) {
+  for other in forecasts_between(job, made.chosen.timed, offset) {
     reached = other.crossing.join(other.landing)
     expect other.leftover <= sway + slack
     expect F64(tried.left - reached.left) <= slack and F64(reached.right - tried.right) <= slack
     expect F64(tried.bottom - reached.bottom) <= slack
-    expect F64(made.trials.sweep().bottom - other.crossing.bottom) <= slack
+    expect F64(made.chosen.trials.sweep().bottom - other.crossing.bottom) <= slack
   }
 }
 
@@ -480,8 +484,8 @@ test "a job isn't refused for a wall that it keeps clear of with some twentieth 
   lift = twentieths(job, 6 + step)
   job.site.obstacles.push(sketch.wall_for(job, lift))
   made = plan(job)
-  expect made.timed.lift() <= lift
-  for extra in extra_cables(job, made) { expect_timed_gap(job, made.timed, extra) }
+  expect made.chosen.timed.lift() <= lift
+  for extra in extra_cables(job, made) { expect_timed_gap(job, made.chosen.timed, extra) }
 }
 
 test "the plan and the picture both speak of a higher lift just when a wall has raised it" (
@@ -490,12 +494,12 @@ test "the plan and the picture both speak of a higher lift just when a wall has 
 ) {
   set_time_limit(120s)
   var job = Sketch { ..sketch, platforms: (none, none), block: none }.job()
-  needed = plan(job).timed.lift()
+  needed = plan(job).chosen.timed.lift()
   beyond = sketch.wall_for(job, twentieths(job, 12 + step))
   job.site.obstacles.push(beyond)
 
   made = plan(job)
-  is_raised = made.timed.lift() > needed
+  is_raised = made.chosen.timed.lift() > needed
   (printed, picture) = (report.describe(made), page.draw(made))
   expect printed.contains("higher than the way needs") == is_raised
   expect printed.contains("would come within {meters(job.clearance)} of {beyond.title()}.\n")
@@ -508,7 +512,8 @@ test "moving the van doesn't change a plan whose lift was asked for" {
   var job = Job { ..yard, lift: 4 }
   before = plan(job)
   job.site.obstacles[0] = each(Obstacle { ..van, left: 2 }, Obstacle { ..van, height: 3.5 })
-  expect plan(job).timed.run == before.timed.run and plan(job).trials == before.trials
+  expect plan(job).chosen.timed.run == before.chosen.timed.run
+    and plan(job).chosen.trials == before.chosen.trials
 }
 
 test "a lift that's asked for isn't raised, even if a higher one would be safe" {
@@ -532,7 +537,7 @@ test "asking for the lift that would be picked gives the same moves" (sketch: Sk
   set_time_limit(120s)
   job = sketch.job()
   picked = plan(job)
-  expect plan(Job { ..job, lift: picked.timed.lift() })
+  expect plan(Job { ..job, lift: picked.chosen.timed.lift() })
     == Plan { ..picked, lift_reason: :asked_for }
 }
 
@@ -558,10 +563,10 @@ test "any lift is made, told and safe, or else it really is too high or too low"
     return
   }
 
-  expect made.timed.travel_height == height and made.ordinary.travel_height == height
+  expect made.chosen.timed.travel_height == height and made.chosen.ordinary.travel_height == height
   for extra in extra_cables(job, made) {
-    expect_timed_gap(job, made.timed, extra)
-    expect_ordinary_gap(job, made.ordinary, extra, job.site.obstacles)
+    expect_timed_gap(job, made.chosen.timed, extra)
+    expect_ordinary_gap(job, made.chosen.ordinary, extra, job.site.obstacles)
   }
 
   expect report.describe(made).contains("with the pane {meters(height)} above the floor")
@@ -593,7 +598,7 @@ test "the tick is blamed if it's too long over something that has to be crossed"
 // The lift, or none if the job is refused, and what's said about that.
 fn lift_and_words(job: Job) -> (Meters?, Text) {
   made = plan(job) catch refusal { return (none, refusal.explain(job)) }
-  (made.timed.lift(), "{made.lift_reason}")
+  (made.chosen.timed.lift(), "{made.lift_reason}")
 }
 
 test "what's said beside a wall doesn't depend on what would go wrong up over it" (

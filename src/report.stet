@@ -4,7 +4,7 @@ import ./attempts { Attempt, Outcome }
 import ./cables { Cable }
 import ./forecast { Strike }
 import ./moves { Move }
-import ./planner { Plan }
+import ./plans { Plan }
 import ./runs { Run }
 import ./trolley { Pulse }
 import ./units { meters }
@@ -148,10 +148,10 @@ fn attempt_commands(attempt: Attempt) -> Text {
 
 fn trials(plan: Plan, attempt: Attempt?) -> Text {
   var rows: List<List<Text>> = [["cable", "length", "ordinary", "timed"]]
-  for trial in plan.trials.shown() {
+  for trial in plan.chosen.trials.shown() {
     rows.push([
       cable_name(trial.cable),
-      "{trial.cable.length(plan.timed).to_fixed(3)} m",
+      "{trial.cable.length(plan.chosen.timed).to_fixed(3)} m",
       centimeters(trial.ordinary.leftover),
       centimeters(trial.timed.leftover),
     ])
@@ -165,7 +165,8 @@ fn trials(plan: Plan, attempt: Attempt?) -> Text {
 }
 
 pub fn describe(plan: Plan, attempt: Attempt? = none) -> Text {
-  Move { site, travel_height, .. } = plan.timed
+  (timed, ordinary) = (plan.chosen.timed, plan.chosen.ordinary)
+  Move { site, travel_height, .. } = timed
   outcome = if plan.ordinary_strike is some(strike) {
     describe_strike(strike)
   } else {
@@ -173,8 +174,8 @@ pub fn describe(plan: Plan, attempt: Attempt? = none) -> Text {
   }
 
   var tables: List<Text> = [
-    commands("Timed move", plan.timed, command_rows(plan.timed)),
-    commands("Ordinary move", plan.ordinary, command_rows(plan.ordinary)),
+    commands("Timed move", timed, command_rows(timed)),
+    commands("Ordinary move", ordinary, command_rows(ordinary)),
   ]
   var ending = "The timed move hits nothing. The ordinary move {outcome}."
   if attempt is some(tried) {

@@ -6,6 +6,7 @@ import ./jobs { Job }
 import ./samples { frequency, yard }
 import ./site { Pane, Site }
 import ./units { Meters }
+import ./planner
 
 // The widest angle between the last push and the first brake.
 fn coasting_swing(move: Move) -> F64 {
@@ -52,9 +53,9 @@ test "on any tick, both say that the pulses are half a swing apart, or else what
   plan = planner.plan(job)
   (printed, picture) = (describe(plan), page.draw(plan))
 
-  arm = F64(job.site.cable - plan.timed.lift()) + F64(job.site.pane.height) / 2.0
+  arm = F64(job.site.cable - plan.chosen.timed.lift()) + F64(job.site.pane.height) / 2.0
   half_swing = pi / frequency(job.site.pane, arm)
-  pulses = plan.timed.run.pulses()
+  pulses = plan.chosen.timed.run.pulses()
   spacing = F64((pulses[1].start - pulses[0].start) * tick) / 1000.0
   is_half = 0.98 * half_swing <= spacing <= 1.02 * half_swing
   expect printed.contains("half a swing apart") == is_half
@@ -65,6 +66,9 @@ test "on any tick, both say that the pulses are half a swing apart, or else what
   expect share_in(picture) == share_in(printed) and (share_in(printed) is none) == is_half
   if share_in(printed) is some(share) {
     expect printed.contains("is {seconds(half_swing)}, but the pulses start {seconds(spacing)}")
-    expect share.is_near(100.0 * coasting_swing(plan.timed) / coasting_swing(plan.ordinary), 0.1)
+    expect share.is_near(
+      100.0 * coasting_swing(plan.chosen.timed) / coasting_swing(plan.chosen.ordinary),
+      0.1,
+    )
   }
 }

@@ -2,7 +2,7 @@
 import markup
 import ../attempts { Attempt }
 import ../moves { Move }
-import ../planner { Plan }
+import ../plans { Plan }
 import ../report { centimeters, describe_strike, describe_uncanceled, pulse_name, seconds, verdict }
 import ../units { meters }
 import ./footage { Shot, Version }
@@ -22,7 +22,7 @@ table commentary(version: Version, phase: Phase) -> Str {
 }
 
 fn explain_lift(plan: Plan) -> Text {
-  lift = "First a lift of {meters(plan.timed.lift())}"
+  lift = "First a lift of {meters(plan.chosen.timed.lift())}"
   match plan.lift_reason {
     :asked_for => "{lift}, as you asked."
     :clears_the_way => "{lift}, to clear all that's on the way."

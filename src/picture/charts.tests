@@ -3,7 +3,7 @@ import ../samples { attempt_at, yard }
 import ./footage { record }
 
 test "the lever jumps at the plan's own ticks" {
-  changes = lever_changes(planner.plan(yard).ordinary)
+  changes = lever_changes(planner.plan(yard).chosen.ordinary)
   expect changes.map(change => (change.seconds, change.amount))
     == [(0.0, 0.0), (3.76, 4.0), (5.02, 0.0), (13.76, -4.0), (15.02, 0.0)]
 }
@@ -11,7 +11,7 @@ test "the lever jumps at the plan's own ticks" {
 test "pulses that overlap make a staircase" {
   var job = yard
   job.motors.acceleration = 0.2
-  expect lever_changes(planner.plan(job).timed).map(change => change.amount)
+  expect lever_changes(planner.plan(job).chosen.timed).map(change => change.amount)
     == [0.0, 1.0, 3.0, 4.0, 3.0, 1.0, 0.0, -1.0, -3.0, -4.0, -3.0, -1.0, 0.0]
 }
 
@@ -22,7 +22,7 @@ test "an attempt's lever is shown as the drive gave it, and not as it was writte
 }
 
 test "thinning a wave keeps its peaks and its order" {
-  move = planner.plan(yard).ordinary
+  move = planner.plan(yard).chosen.ordinary
   frames = record(move, move.watched_until())
   kept = thin_out(frames, 7)
   expect kept.size <= 14 and widest_sway(kept) == widest_sway(frames)

@@ -2,7 +2,7 @@
 import ../attempts { Attempt, Outcome }
 import ../forecast { Strike }
 import ../moves { Move, Pose, WhatIf }
-import ../planner { Plan }
+import ../plans { Plan }
 import ./svg { Reel }
 
 pub table Version | title: Str {
@@ -64,13 +64,13 @@ fn Shot.new(
 }
 
 pub fn Footage.new(plan: Plan, attempt: Attempt? = none) -> Footage {
-  var ticks = plan.timed.watched_until()  // The timed move is longer than the ordinary one.
+  var ticks = plan.chosen.timed.watched_until()  // The timed move is longer than the ordinary one.
   if attempt is some(tried) { ticks = max(ticks, tried.move.watched_until()) }
 
-  (measured, trials) = (plan.trials.as_measured(), plan.trials.shown())
+  (measured, trials) = (plan.chosen.trials.as_measured(), plan.chosen.trials.shown())
   ordinary = Shot(
     :ordinary,
-    plan.ordinary,
+    plan.chosen.ordinary,
     ticks,
     measured.ordinary.leftover,
     trials.map(trial => trial.ordinary.leftover),
@@ -78,7 +78,7 @@ pub fn Footage.new(plan: Plan, attempt: Attempt? = none) -> Footage {
   )
   timed = Shot(
     :timed,
-    plan.timed,
+    plan.chosen.timed,
     ticks,
     measured.timed.leftover,
     trials.map(trial => trial.timed.leftover),

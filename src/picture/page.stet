@@ -1,7 +1,8 @@
 // Lays out the comparison: a card for each move, side by side.
 import markup
 import ../attempts { Attempt }
-import ../planner { Plan }
+import ../moves { Move }
+import ../plans { Plan }
 import ../report { centimeters, seconds }
 import ../units { meters }
 import ./captions
@@ -45,7 +46,7 @@ fn card(shot: Shot, sections: [Section], all_cards: [List<Section>]) -> Section 
 }
 
 fn summary(plan: Plan, attempt: Attempt?) -> Text {
-  site = plan.timed.site
+  Move { site, travel_height, .. } = plan.chosen.timed
   cranes = if attempt is none {
     "Both cranes have the same motors, and"
   } else {
@@ -54,7 +55,7 @@ fn summary(plan: Plan, attempt: Attempt?) -> Text {
 
   "A pane of {meters(site.pane.width)} × {meters(site.pane.height)} "
     + "travels {meters(site.destination.abs())} "
-    + "on {meters(site.cable_at(plan.timed.travel_height))} of cable, "
+    + "on {meters(site.cable_at(travel_height))} of cable, "
     + "where a swing takes {seconds(plan.period())}. "
     + "{cranes} start and stop at the same places."
 }
@@ -62,7 +63,7 @@ fn summary(plan: Plan, attempt: Attempt?) -> Text {
 // Returns a whole SVG file.
 pub fn draw(plan: Plan, attempt: Attempt? = none) -> Text {
   footage = Footage(plan, attempt)
-  camera = Camera(plan.timed.site, footage, section_width)
+  camera = Camera(plan.chosen.timed.site, footage, section_width)
   sections: List<List<Section>> = footage.shots.map(shot => [
     heading(shot),
     Section { height: camera.area.height, drawing: scene.draw(camera, shot, footage.reel) },
@@ -70,7 +71,7 @@ pub fn draw(plan: Plan, attempt: Attempt? = none) -> Text {
     charts.lever(shot.move, footage),
     charts.pulse_swings(shot, footage),
     charts.sway(shot, footage),
-    trial_bars.draw(plan.trials.shown(), shot, footage),
+    trial_bars.draw(plan.chosen.trials.shown(), shot, footage),
   ])
   cards =
     List.filled_by(sections.size, index => card(footage.shots[index], sections[index], sections))

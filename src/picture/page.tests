@@ -1,3 +1,4 @@
+import ../planner
 import ../samples { attempt_at, late, yard }
 import ../site
 

@@ -3,7 +3,7 @@ import ../planner
 
 test "the timed move's bars are slivers beside the ordinary move's" {
   plan = planner.plan(yard)
-  (trials, footage) = (plan.trials.shown(), Footage(plan))
+  (trials, footage) = (plan.chosen.trials.shown(), Footage(plan))
   [ordinary, timed] = footage.shots else panic("there are two moves")
   expect bar_heights(ordinary, footage).has(tallest_bar)
   expect bar_heights(timed, footage).all(height => 0.0 <= height < 0.2)
