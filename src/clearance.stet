@@ -1,9 +1,16 @@
 // The rule for how high the pane has to be carried.
-import ./site { Obstacle }
+import ./site { Obstacle, Pane }
 import ./units { Length, Meters }
 
 // The space that a moving pane may reach. It has no top, since the cable goes on up to the rail.
 pub data Sweep { left: Meters, right: Meters, bottom: Meters }
+
+// What a pane that doesn't swing covers at one height, as its middle goes from one place to
+// another.
+pub fn still_sweep(pane: Pane, from: Meters, to: Meters, bottom: Meters) -> Sweep {
+  half_width = pane.width.div(2, :ceiling)
+  Sweep { left: min(from, to) - half_width, right: max(from, to) + half_width, bottom }
+}
 
 pub fn Sweep.join(self, other: Sweep) -> Sweep {
   Sweep {
@@ -14,7 +21,7 @@ pub fn Sweep.join(self, other: Sweep) -> Sweep {
 }
 
 // The obstacle is under the sweep, or less than `clearance` to one side of it.
-fn Sweep.is_near(self, obstacle: Obstacle, clearance: Meters) -> Bool {
+pub fn Sweep.is_near(self, obstacle: Obstacle, clearance: Meters) -> Bool {
   obstacle.left < @right + clearance and @left - clearance < obstacle.right
 }
 

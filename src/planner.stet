@@ -1,9 +1,10 @@
 // Plans a job's timed move, and an ordinary one to compare it with.
-import ./clearance { Sweep, is_in_the_open, keeps_clear, lands_clear, reaches }
+import ./clearance { Sweep, is_in_the_open, keeps_clear, lands_clear, reaches, still_sweep }
 import ./forecast
 import ./jobs { Job }
 import ./moves { Move }
 import ./planning/candidates { Candidate, check_landings, try_height }
+import ./planning/hurdles { Hurdle }
 import ./planning/refusals { Refusal }
 import ./plans { LiftReason, Plan }
 import ./site { Obstacle, Site }
@@ -79,8 +80,7 @@ pub fn plan(job: Job) -> Plan {
   check_pickup(job.site)
 
   // This refuses a job that no lift could clear, even if it asks for one.
-  site = job.site
-  least = next_height(job, site.pickup_height(), still_sweep(site, site.destination))
+  least = least_height(job)
   if job.lift is some(lift) { return Plan(try_asked(job, lift), :asked_for) }
 
   lowest = try_lowest(job, least) catch dead_end {
@@ -124,9 +124,9 @@ fn DeadEnd.blame(self, job: Job) -> Refusal {
   if @refusal is not (:tick_too_long(_) | :too_wild | :too_slow) { return @refusal }
   if @near_misses.last() is some(miss) { return :too_close(miss.obstacle) }
 
-  route = still_sweep(job.site, job.site.destination)
-  if beside_the_landing(job) is some(obstacle)
-      and first_to_clear(job, route)?.height == obstacle.height {
+  first_hurdle = hurdles.for_still_pane(job, job.site.pickup_height())
+  if crowding_the_landing(job) is some(obstacle)
+      and first_hurdle?.obstacle?.height == obstacle.height {
     return :too_close(obstacle)
   }
 
@@ -137,30 +137,18 @@ fn try_asked(job: Job, lift: Length) -> Candidate {
   claim if succeeds { result.timed.lift() == lift }
   claim if succeeds and job.site.cable - lift >= job.shortest_cable { is_acceptable(job, result) }
 
-  site = job.site
-  height = site.pickup_height() + lift
+  height = job.site.pickup_height() + lift
 
   // This comes before any simulation, since there's no lowering from below where the pane ends.
-  check_way(job, lift, Sweep { ..still_sweep(site, site.destination), bottom: height })
+  if hurdles.for_still_pane(job, height) is some(hurdle) { fail too_low(job, lift, hurdle) }
+
   made = try_height(job, height)
-  check_way(job, lift, made.trials.sweep())
-  check_landings(job, made.trials.all())
-  made
-}
-
-fn check_way(job: Job, lift: Length, sweep: Sweep) {
-  claim succeeds == keeps_clear(sweep, job.site.obstacles, job.clearance)
-
-  if sweep.missing_height(job.site.obstacles, job.clearance) is none { return }
-
-  over = first_to_clear(job, sweep)
-  if over is some(obstacle)
-      and job.site.cable_at(obstacle.height + job.clearance) < job.shortest_cable {
-    fail Refusal.too_close(obstacle)  // It's too tall for any lift.
+  if hurdles.for_swinging_pane(job, made.trials.sweep()) is some(hurdle) {
+    fail too_low(job, lift, hurdle)
   }
 
-  if beside_the_landing(job) is some(obstacle) { fail Refusal.too_close(obstacle) }
-  fail Refusal.asked_too_low(lift: lift, over: over)
+  check_landings(job, made.trials.all())
+  made
 }
 
 // The height sets the swing's period, which sets the pulses, which set the swing. So this raises it
@@ -172,18 +160,18 @@ fn try_lowest(job: Job, least: Meters) -> Candidate {
   var height = least, near_misses = List<NearMiss>()
   {
     var made = try_height(job, height)
-    while made.trials.sweep().missing_height(job.site.obstacles, job.clearance) is not none {
+    while hurdles.for_swinging_pane(job, made.trials.sweep()) is some(hurdle) {
       invariant is_prediction(job, made) and made.timed.travel_height == height
       invariant try_height(job, height) returns same and identical(same, made)
       invariant every miss in near_misses {
         goes_wrong(job, miss.height, :too_close(miss.obstacle))
       }
 
-      if beside_the_route(job, made.trials.sweep()) is some(obstacle) {
+      if hurdle.place is :near_the_swing and hurdle.obstacle is some(obstacle) {
         near_misses.push(NearMiss { height, obstacle })
       }
 
-      height = next_height(job, height, made.trials.sweep())
+      height = raise_over(job, height, hurdle)
       made = try_height(job, height)
     }
 
@@ -204,9 +192,7 @@ fn try_higher(job: Job, least: Meters) -> Candidate? {
     if height <= least { continue }
 
     made = try_height(job, height) catch _ { continue }
-    if made.trials.sweep().missing_height(job.site.obstacles, job.clearance) is not none {
-      continue
-    }
+    if hurdles.for_swinging_pane(job, made.trials.sweep()) is not none { continue }
 
     check_landings(job, made.trials.all()) catch _ { continue }
     return made
@@ -237,16 +223,12 @@ pub spec fn is_for(job: Job, move: Move, split: Split) -> Bool {
 }
 
 // The hoist goes up to this height, and then down from it.
-spec fn is_above_both_ends(job: Job, height: Meters) -> Bool {
+pub spec fn is_above_both_ends(job: Job, height: Meters) -> Bool {
   height >= max(job.site.pickup_height(), job.site.landing_height()) + job.clearance
 }
 
 spec fn is_in_range(job: Job, height: Meters) -> Bool {
   is_above_both_ends(job, height) and job.site.cable_at(height) >= job.shortest_cable
-}
-
-spec fn is_first_try(site: Site, height: Meters, sweep: Sweep) -> Bool {
-  height == site.pickup_height() and sweep == still_sweep(site, site.destination)
 }
 
 // The moves are the job's, at one height, and the rest is what they would do.
@@ -272,13 +254,6 @@ spec fn goes_wrong(job: Job, height: Meters, refusal: Refusal) -> Bool {
   } else {
     try_height(job, height) fails Refusal(found) and identical(found, refusal)
   }
-}
-
-// Either the sweep does, or a still pane would at the same height.
-spec fn comes_too_near(job: Job, sweep: Sweep, obstacle: Obstacle) -> Bool {
-  route = Sweep { ..still_sweep(job.site, job.site.destination), bottom: sweep.bottom }
-  not (keeps_clear(sweep, [obstacle], job.clearance)
-    and keeps_clear(route, [obstacle], job.clearance))
 }
 
 spec fn is_true_below(job: Job, height: Meters, told: Str) -> Bool {
@@ -312,20 +287,10 @@ spec fn starts_clear(site: Site) -> Bool {
   }
 }
 
-// What the pane would sweep if it slid from the pickup to `place`, with no lift and no swing.
-fn still_sweep(site: Site, place: Meters) -> Sweep {
-  half_width = site.pane.width.div(2, :ceiling)
-  Sweep {
-    left: min(place, 0) - half_width,
-    right: max(place, 0) + half_width,
-    bottom: site.pickup_height(),
-  }
-}
-
 fn check_pickup(site: Site) {
   claim succeeds == starts_clear(site)
 
-  standing = still_sweep(site, 0)
+  standing = still_sweep(site.pane, 0, 0, site.pickup_height())
   if standing.tallest_near(site.obstacles, 0) is some(tallest)
       and tallest.height > standing.bottom {
     fail Refusal.starts_inside(tallest)
@@ -333,61 +298,55 @@ fn check_pickup(site: Site) {
 }
 
 // The tallest thing that even a still pane would be lowered too near to, from any height.
-fn beside_the_landing(job: Job) -> Obstacle? {
+fn crowding_the_landing(job: Job) -> Obstacle? {
   Job { site, clearance, .. } = job
-  half_width = site.pane.width.div(2, :ceiling)
-  lowered = Sweep {
-    left: site.destination - half_width,
-    right: site.destination + half_width,
-    bottom: site.landing_height(),
-  }
-
+  lowered = still_sweep(site.pane, site.destination, site.destination, site.landing_height())
   tallest = try lowered.tallest_near(site.obstacles, clearance)
   if tallest.height > lowered.bottom { tallest } else { none }
 }
 
-// What a sweep that isn't clear has to go over first: the tallest thing on the route, or else the
-// lowest that only the swing came near. None is the floor.
-fn first_to_clear(job: Job, sweep: Sweep) -> Obstacle? {
-  Job { site, clearance, .. } = job
-  route = Sweep { ..still_sweep(site, site.destination), bottom: sweep.bottom }
-  if route.missing_height(site.obstacles, clearance) is none {
-    sweep.lowest_in_the_way(site.obstacles, clearance)
-  } else {
-    route.tallest_near(site.obstacles, clearance)
-  }
-}
-
-// What the sweep has to go over first, if a still pane wouldn't come near it.
-fn beside_the_route(job: Job, sweep: Sweep) -> Obstacle? {
-  obstacle = try first_to_clear(job, sweep)
-  route = still_sweep(job.site, job.site.destination)
-  if route.tallest_near([obstacle], job.clearance) is none { obstacle } else { none }
-}
-
-// The height to try after one whose `sweep` wasn't clear. The pane will swing differently up there,
-// so this only goes over one thing.
-fn next_height(job: Job, height: Meters, sweep: Sweep) -> Meters {
-  claim if succeeds and not keeps_clear(sweep, job.site.obstacles, job.clearance) {
-    result > height
+fn too_low(job: Job, lift: Length, hurdle: Hurdle) -> Refusal {
+  if hurdle.obstacle is some(obstacle)
+      and job.site.cable_at(obstacle.height + job.clearance) < job.shortest_cable {
+    return :too_close(obstacle)  // It's too tall for any lift.
   }
 
-  claim if succeeds and is_first_try(job.site, height, sweep) { is_above_both_ends(job, result) }
-  claim if succeeds { job.site.cable_at(result) >= job.shortest_cable }
+  if crowding_the_landing(job) is some(obstacle) { return :too_close(obstacle) }
+  :asked_too_low(lift: lift, over: hurdle.obstacle)
+}
+
+// The height to try next, after one that met this hurdle.
+fn raise_over(job: Job, height: Meters, hurdle: Hurdle) -> Meters {
+  claim if succeeds {
+    result == height + hurdle.rise and job.site.cable_at(result) >= job.shortest_cable
+  }
+
   claim if fails Refusal(refusal) {
     refusal is :lift_too_high(_, _)
-      or (refusal is :too_close(obstacle) and comes_too_near(job, sweep, obstacle))
+      or (refusal is :too_close(obstacle) and hurdle.obstacle == obstacle)
   }
 
-  Job { site, clearance, .. } = job
-  over = first_to_clear(job, sweep)
-  raised = height + sweep.rise_over(over, clearance)
-  if site.cable_at(raised) >= job.shortest_cable { return raised }
-
-  route = still_sweep(site, site.destination)
-  if over is some(obstacle) and route.tallest_near([obstacle], 0) is none {
+  raised = height + hurdle.rise
+  if job.site.cable_at(raised) >= job.shortest_cable { return raised }
+  if hurdle.obstacle is some(obstacle) and hurdle.place is not :under_the_route {
     fail Refusal.too_close(obstacle)
   }
 
-  fail Refusal.lift_too_high(needed: raised - site.pickup_height(), over: over)
+  fail Refusal.lift_too_high(needed: raised - job.site.pickup_height(), over: hurdle.obstacle)
+}
+
+// No lower height would do, even for a still pane.
+fn least_height(job: Job) -> Meters {
+  claim if succeeds { is_in_range(job, result) }
+
+  start = job.site.pickup_height()
+  hurdle = hurdles.for_still_pane(job, start) else panic("the pane stands on something")
+  raise_over(job, start, hurdle)
+}
+
+// Either the sweep does, or a still pane would at the same height.
+pub spec fn comes_too_near(job: Job, sweep: Sweep, obstacle: Obstacle) -> Bool {
+  route = still_sweep(job.site.pane, 0, job.site.destination, sweep.bottom)
+  not (keeps_clear(sweep, [obstacle], job.clearance)
+    and keeps_clear(route, [obstacle], job.clearance))
 }

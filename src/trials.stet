@@ -16,6 +16,10 @@ const visible_sway = 0.001
 pub data Trial { cable: Cable, timed: Forecast, ordinary: Forecast }
 
 fn Trial.new(timed: Move, ordinary: Move, cable: Cable) -> Trial {
+  claim if succeeds {
+    identical(result.cable, cable) and is_trial_of(result, timed, ordinary)
+  }
+
   extra = cable.extra(timed)
   Trial {
     cable,
@@ -86,24 +90,26 @@ pub spec fn tries_each_cable(
   error: CableError,
 ) -> Bool {
   Trials { evenly_spaced, worst_shorter, worst_longer } = trials
-  measured = F64(timed.site.cable - timed.lift())
   shares = [-1.0, -0.5, 0.0, 0.5, 1.0]
-  are_predictions = every trial in evenly_spaced + [worst_shorter, worst_longer] {
-    extra = measured * trial.cable.percent / 100.0
-    identical(trial.cable.length(timed), measured + extra)
-      and forecast.predict(timed, extra) returns timed_forecast
-      and identical(trial.timed, timed_forecast)
-      and forecast.predict(ordinary, extra) returns ordinary_forecast
-      and identical(trial.ordinary, ordinary_forecast)
-  }
-
-  are_predictions
+  (every trial in evenly_spaced { is_trial_of(trial, timed, ordinary) })
+    and is_trial_of(worst_shorter, timed, ordinary)
+    and is_trial_of(worst_longer, timed, ordinary)
     and identical(worst_shorter.cable, worst_cable.find(timed, -error))
     and identical(worst_longer.cable, worst_cable.find(timed, error))
     and evenly_spaced.size == 5
     and every index in 0..5 {
       identical(evenly_spaced[index].cable.percent, shares[index] * F64(error))
     }
+}
+
+spec fn is_trial_of(trial: Trial, timed: Move, ordinary: Move) -> Bool {
+  measured = F64(timed.site.cable - timed.lift())
+  extra = measured * trial.cable.percent / 100.0
+  identical(trial.cable.length(timed), measured + extra)
+    and forecast.predict(timed, extra) returns timed_forecast
+    and identical(trial.timed, timed_forecast)
+    and forecast.predict(ordinary, extra) returns ordinary_forecast
+    and identical(trial.ordinary, ordinary_forecast)
 }
 
 spec fn covers(outer: Sweep, inner: Sweep) -> Bool {
