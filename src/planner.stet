@@ -3,10 +3,11 @@ import ./clearance { Sweep, is_in_the_open, keeps_clear, lands_clear, reaches, s
 import ./forecast
 import ./jobs { Job }
 import ./moves { Move }
+import ./planning/blame { DeadEnd, NearMiss }
 import ./planning/candidates { Candidate, check_landings, try_height }
 import ./planning/hurdles { Hurdle }
 import ./planning/refusals { Refusal }
-import ./plans { LiftReason, Plan }
+import ./plans { Plan }
 import ./site { Obstacle, Site }
 import ./trials { Trial, tries_each_cable }
 import ./trolley { Split }
@@ -84,53 +85,12 @@ pub fn plan(job: Job) -> Plan {
   if job.lift is some(lift) { return Plan(try_asked(job, lift), :asked_for) }
 
   lowest = try_lowest(job, least) catch dead_end {
-    found = try_higher(job, least) else fail dead_end.blame(job)
-    lift_reason = dead_end.reason_for(job, found)
+    found = try_higher(job, least) else fail blame.for_dead_end(job, dead_end)
+    lift_reason = blame.for_higher_lift(job, dead_end, found)
     return Plan(found, lift_reason)
   }
 
   Plan(lowest, :clears_the_way)
-}
-
-// At this height, only the swing came too near to the obstacle.
-data NearMiss { height: Meters, obstacle: Obstacle }
-
-// Where raising the lift gave out, why, and what it had been raised over for the swing's sake.
-data DeadEnd { height: Meters, refusal: Refusal, near_misses: List<NearMiss> }
-
-fn DeadEnd.reason_for(self, job: Job, found: Candidate) -> LiftReason {
-  claim if is_faithful(job, self) and result is :higher_than_needed(told) {
-    is_true_below(job, found.timed.travel_height, told)
-  }
-
-  height = found.timed.travel_height
-  if @height < height {
-    // If the cable was only too short, the lift that fits it is still there to clear the way.
-    if @refusal is :lift_too_high(_, _) { return :clears_the_way }
-    return :higher_than_needed(@refusal.reason(job))
-  }
-
-  // What went wrong further up is no reason, but a thing that this lift passes beside is.
-  beside = @near_misses.last_where(miss => {
-    miss.height < height and found.trials.sweep().rise_over(miss.obstacle, job.clearance) > 0
-  }) else return :clears_the_way
-
-  :higher_than_needed(Refusal.too_close(beside.obstacle).reason(job))
-}
-
-// Why the job is refused. If the move can't be made up over something that there's just too little
-// room beside, that thing is to blame, and not the motors.
-fn DeadEnd.blame(self, job: Job) -> Refusal {
-  if @refusal is not (:tick_too_long(_) | :too_wild | :too_slow) { return @refusal }
-  if @near_misses.last() is some(miss) { return :too_close(miss.obstacle) }
-
-  first_hurdle = hurdles.for_still_pane(job, job.site.pickup_height())
-  if crowding_the_landing(job) is some(obstacle)
-      and first_hurdle?.obstacle?.height == obstacle.height {
-    return :too_close(obstacle)
-  }
-
-  @refusal
 }
 
 fn try_asked(job: Job, lift: Length) -> Candidate {
@@ -140,11 +100,13 @@ fn try_asked(job: Job, lift: Length) -> Candidate {
   height = job.site.pickup_height() + lift
 
   // This comes before any simulation, since there's no lowering from below where the pane ends.
-  if hurdles.for_still_pane(job, height) is some(hurdle) { fail too_low(job, lift, hurdle) }
+  if hurdles.for_still_pane(job, height) is some(hurdle) {
+    fail blame.for_low_lift(job, lift, hurdle)
+  }
 
   made = try_height(job, height)
   if hurdles.for_swinging_pane(job, made.trials.sweep()) is some(hurdle) {
-    fail too_low(job, lift, hurdle)
+    fail blame.for_low_lift(job, lift, hurdle)
   }
 
   check_landings(job, made.trials.all())
@@ -256,13 +218,13 @@ spec fn goes_wrong(job: Job, height: Meters, refusal: Refusal) -> Bool {
   }
 }
 
-spec fn is_true_below(job: Job, height: Meters, told: Str) -> Bool {
+pub spec fn is_true_below(job: Job, height: Meters, told: Str) -> Bool {
   any lower: Meters, refusal: Refusal {
     lower < height and goes_wrong(job, lower, refusal) and told == refusal.reason(job)
   }
 }
 
-spec fn is_faithful(job: Job, dead_end: DeadEnd) -> Bool {
+pub spec fn is_faithful(job: Job, dead_end: DeadEnd) -> Bool {
   DeadEnd { height, refusal, near_misses } = dead_end
   (refusal is :lift_too_high(_, _) or goes_wrong(job, height, refusal))
     and every miss in near_misses { goes_wrong(job, miss.height, :too_close(miss.obstacle)) }
@@ -297,24 +259,6 @@ fn check_pickup(site: Site) {
   }
 }
 
-// The tallest thing that even a still pane would be lowered too near to, from any height.
-fn crowding_the_landing(job: Job) -> Obstacle? {
-  Job { site, clearance, .. } = job
-  lowered = still_sweep(site.pane, site.destination, site.destination, site.landing_height())
-  tallest = try lowered.tallest_near(site.obstacles, clearance)
-  if tallest.height > lowered.bottom { tallest } else { none }
-}
-
-fn too_low(job: Job, lift: Length, hurdle: Hurdle) -> Refusal {
-  if hurdle.obstacle is some(obstacle)
-      and job.site.cable_at(obstacle.height + job.clearance) < job.shortest_cable {
-    return :too_close(obstacle)  // It's too tall for any lift.
-  }
-
-  if crowding_the_landing(job) is some(obstacle) { return :too_close(obstacle) }
-  :asked_too_low(lift: lift, over: hurdle.obstacle)
-}
-
 // The height to try next, after one that met this hurdle.
 fn raise_over(job: Job, height: Meters, hurdle: Hurdle) -> Meters {
   claim if succeeds {
@@ -328,11 +272,7 @@ fn raise_over(job: Job, height: Meters, hurdle: Hurdle) -> Meters {
 
   raised = height + hurdle.rise
   if job.site.cable_at(raised) >= job.shortest_cable { return raised }
-  if hurdle.obstacle is some(obstacle) and hurdle.place is not :under_the_route {
-    fail Refusal.too_close(obstacle)
-  }
-
-  fail Refusal.lift_too_high(needed: raised - job.site.pickup_height(), over: hurdle.obstacle)
+  fail blame.for_short_cable(hurdle, needed: raised - job.site.pickup_height())
 }
 
 // No lower height would do, even for a still pane.
