@@ -1,11 +1,12 @@
 import math { pi }
 import ./forecast { Forecast }
+import ./moves { Move }
 import ./picture/page
 import ./planning/candidates { move_at }
 import ./report
 import ./samples { frequency, long_haul, trace_edge, van, wall, yard }
-import ./site { Pane }
-import ./trials { Trials }
+import ./site { Obstacle, Pane }
+import ./trials { Trial, Trials }
 import ./units { Motors, meters }
 
 test "the pane is lifted over the van, with room for a dipping corner, and not over the wall" {

@@ -10,12 +10,12 @@
 // - A safe lift passes beside it, where a lower one came too near (`for_higher_lift`).
 import ../clearance { still_sweep }
 import ../jobs { Job }
-import ../planner { is_faithful, is_true_below }
 import ../plans { LiftReason }
 import ../site { Obstacle }
 import ../units { Length, Meters }
 import ./candidates { Candidate }
 import ./hurdles { Hurdle }
+import ./promises { is_faithful, is_true_below }
 import ./refusals { Refusal }
 
 // At this height, only the swing came too near to the obstacle.

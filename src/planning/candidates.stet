@@ -3,10 +3,10 @@ import ../clearance { lands_clear }
 import ../forecast { WildSwing }
 import ../jobs { Job }
 import ../moves { Move }
-import ../planner { is_for, is_prediction }
 import ../trials { Trial, Trials }
 import ../trolley { Split, Traverse }
 import ../units { Meters }
+import ./promises { is_for, is_prediction }
 import ./refusals { Refusal }
 
 // Both moves at one height and what they would do, whether or not that's safe.

@@ -2,9 +2,9 @@
 // height, so the lift is only raised over one thing at a time.
 import ../clearance { Sweep, keeps_clear, still_sweep }
 import ../jobs { Job }
-import ../planner { comes_too_near, is_above_both_ends }
 import ../site { Obstacle }
 import ../units { Meters }
+import ./promises { comes_too_near, is_above_both_ends }
 
 // The route is what a still pane would cover, from the pickup to the destination.
 pub type Place =
