@@ -50,8 +50,8 @@ test "a move to the left mirrors one to the right" {
   expect left.chosen.timed.travel_height == right.chosen.timed.travel_height
   expect left.chosen.trials.sweep().left == -right.chosen.trials.sweep().right
   expect left.chosen.trials.sweep().right == -right.chosen.trials.sweep().left
-  expect left.chosen.trials.as_measured().ordinary.leftover
-    == right.chosen.trials.as_measured().ordinary.leftover
+  expect left.chosen.trials.evenly_spaced.map(trial => trial.ordinary.leftover)
+    == right.chosen.trials.evenly_spaced.map(trial => trial.ordinary.leftover)
 }
 
 test "the pane is lifted above a post that only its swing would come near" {

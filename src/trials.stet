@@ -49,11 +49,6 @@ pub fn Trials.all(self) -> List<Trial> {
   @evenly_spaced + @worst()
 }
 
-pub fn Trials.as_measured(self) -> Trial {
-  @evenly_spaced.first_where(trial => trial.cable.is_as_measured())
-    else panic("one trial has no error")
-}
-
 // The evenly spaced trials, and any other that leaves more sway than they do, by length of cable.
 pub fn Trials.shown(self) -> List<Trial> {
   telling = @worst().filter(trial => {

@@ -5,20 +5,26 @@ import ../moves { Move }
 import ../plans { Plan }
 import ../report { centimeters, describe_strike, describe_uncanceled, pulse_name, seconds, verdict }
 import ../units { meters }
-import ./footage { Shot, Version }
+import ./footage { Shot }
 import ./svg { Reel, Section, section_width }
 
+// The parts of a planned move's traverse. Only a timed move's pushes and brakes can overlap.
 type Phase = pushing | coasting | overlapping | braking
 
-table commentary(version: Version, phase: Phase) -> Str {
-  :ordinary | :pushing     => "One push. The trolley sets off, and the pane lags behind."
-  :ordinary | :coasting    => "The speed is steady, but nothing takes out the swing from that push."
-  :ordinary | :braking     => "One brake. It starts a second swing, on top of the first."
-  :timed    | :pushing     => "Smaller pushes, half a swing apart. Their swings work against each other."
-  :timed    | :coasting    => "The swings have canceled, and the pane rides along under the trolley."
-  :timed    | :braking     => "The brakes are timed in the same way, so their swings cancel too."
-  :attempt  | _            => "Now the trolley follows your lever, as far as its limits allow."
-  _         | :overlapping => "The move is short, so the brakes start before the pushes are done."
+const short_move = "The move is short, so the brakes start before the pushes are done."
+
+table explain_ordinary(phase: Phase) -> Str {
+  :pushing     => "One push. The trolley sets off, and the pane lags behind."
+  :coasting    => "The speed is steady, but nothing takes out the swing from that push."
+  :overlapping => short_move
+  :braking     => "One brake. It starts a second swing, on top of the first."
+}
+
+table explain_canceling(phase: Phase) -> Str {
+  :pushing     => "Smaller pushes, half a swing apart. Their swings work against each other."
+  :coasting    => "The swings have canceled, and the pane rides along under the trolley."
+  :overlapping => short_move
+  :braking     => "The brakes are timed in the same way, so their swings cancel too."
 }
 
 fn explain_lift(plan: Plan) -> Text {
@@ -31,22 +37,21 @@ fn explain_lift(plan: Plan) -> Text {
 }
 
 // Whole ticks can't always put the timed pulses half a swing apart.
-fn explain(plan: Plan, version: Version, phase: Phase) -> Text {
-  (:timed, some(share)) = (version, plan.uncanceled_share()) else return commentary(version, phase)
+fn explain_timed(plan: Plan, phase: Phase) -> Text {
+  share = plan.uncanceled_share() else return explain_canceling(phase)
   match phase {
     :pushing => "Smaller pushes, timed against the swing as nearly as whole ticks allow."
     :coasting => "The pushes leave {describe_uncanceled(share)}."
-    :overlapping => commentary(version, phase)
+    :overlapping => short_move
     :braking => "The brakes are timed in the same way, so they leave some of their swing too."
   }
 }
 
 data Caption { from: F64, until: F64, words: Text }
 
-// The tick of the run at which each phase begins. An attempt may push and brake in any order.
-fn phases(shot: Shot) -> List<(Int, Phase)> {
-  if shot.version is :attempt { return [(0, :pushing)] }
-  pulses = shot.move.run.pulses()
+// The tick of the run at which each phase begins.
+fn phases(move: Move) -> List<(Int, Phase)> {
+  pulses = move.run.pulses()
   (last_push, first_brake) = (pulses[pulses.size / 2 - 1], pulses[pulses.size / 2])
   if first_brake.start < last_push.end {
     return [(0, :pushing), (first_brake.start, :overlapping), (last_push.end, :braking)]
@@ -55,19 +60,26 @@ fn phases(shot: Shot) -> List<(Int, Phase)> {
   [(0, :pushing), (last_push.end, :coasting), (first_brake.start, :braking)]
 }
 
+// An attempt may push and brake in any order, so it has no phases.
+fn traverse_cues(plan: Plan, shot: Shot) -> List<(Int, Text)> {
+  match shot.version {
+    :ordinary => phases(shot.move).map(((tick, phase)) => (tick, explain_ordinary(phase)))
+    :timed => phases(shot.move).map(((tick, phase)) => (tick, explain_timed(plan, phase)))
+    :attempt(_) => [(0, "Now the trolley follows your lever, as far as its limits allow.")]
+  }
+}
+
 fn script(plan: Plan, shot: Shot, reel: Reel) -> List<Caption> {
   move = shot.move
   lifted = move.start(:traverse)
   var cues: List<(Int, Text)> = [(0, explain_lift(plan))]
-  for (tick, phase) in phases(shot) {
-    cues.push((lifted + tick, explain(plan, shot.version, phase)))
-  }
+  for (tick, words) in traverse_cues(plan, shot) { cues.push((lifted + tick, words)) }
 
   cues += [
     (move.start(:lower), "The trolley has stopped, and the hoist lowers the pane."),
     (
       move.start(:hang),
-      "Whatever swing wasn't canceled just goes on: {centimeters(shot.leftover)} each way.",
+      "Whatever swing wasn't canceled just goes on: {centimeters(shot.leftover())} each way.",
     ),
   ]
 
@@ -117,7 +129,7 @@ fn draw_script(captions: [Caption], class: Str, top: F64, reel: Reel) -> Html {
   }))
 }
 
-pub fn draw(plan: Plan, attempt: Attempt?, shot: Shot, reel: Reel) -> Section {
+pub fn draw(plan: Plan, shot: Shot, reel: Reel) -> Section {
   var drawing = draw_script(script(plan, shot, reel), "large middle", 20.0, reel)
   if shot.strike is some(strike) {
     words = "It {describe_strike(strike)}! Its swing is drawn as if nothing were in the way."
@@ -126,7 +138,7 @@ pub fn draw(plan: Plan, attempt: Attempt?, shot: Shot, reel: Reel) -> Section {
     )
   }
 
-  (:attempt, some(tried)) = (shot.version, attempt) else return Section { height: 36.0, drawing }
+  :attempt(tried) = shot.version else return Section { height: 36.0, drawing }
   drawing.add(draw_script(pulse_script(tried, reel), "large solid middle", 57.0, reel))
   Section { height: 74.0, drawing }
 }

@@ -20,7 +20,7 @@ test "a move that's too short to coast has no caption for coasting" {
   footage = Footage(plan)
   captions = script(plan, footage.shots[1], footage.reel)
   expect captions.size == 6
-    and captions.all(caption => caption.words != commentary(:timed, :coasting))
+    and captions.all(caption => caption.words != explain_canceling(:coasting))
 }
 
 test "a short move says that its brakes start before its pushes are done" {

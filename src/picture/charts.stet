@@ -124,7 +124,7 @@ fn row_for(shot: Shot, index: Int, footage: Footage) -> (F64, F64) {
     :driven(_) => (quarter_height * max(1.0, 4.0 * own / widest)).ceil()
   }
 
-  if footage.shots.any(each => each.version is :attempt) {
+  if footage.has_attempt() {
     (height, wave_reach * 4.0 * quarter_height / widest)
   } else {
     (height, wave_reach * height / own)
@@ -174,12 +174,12 @@ pub fn sway(shot: Shot, footage: Footage) -> Section {
   area = chart.area
   var widest = 0.0
   for each in footage.shots {
-    widest = max(widest, max(each.leftover, widest_sway(each.frames)))
+    widest = max(widest, max(each.leftover(), widest_sway(each.frames)))
   }
 
   (plumb, reach) = (area.y + 58.0, 40.0)
   stopped = chart.x(shot.move.seconds(shot.move.start(:lower)))
-  leftover = "leftover sway ±{centimeters(shot.leftover)}"
+  leftover = "leftover sway ±{centimeters(shot.leftover())}"
   var section = chart.finish("The pane's sway", "in the shaded part, the trolley has stopped", [
     svg.rect("stopped solid", Area { ..area, x: stopped, width: area.right() - stopped }),
     svg.text("bold solid end", area.right() - 5.0, area.y + 14.0, leftover),

@@ -1,27 +1,61 @@
 // The frames of all the moves, on one clock.
-import ../attempts { Attempt, Outcome }
+import ../attempts { Attempt }
+import ../cables { Cable }
 import ../forecast { Strike }
 import ../moves { Move, Pose, WhatIf }
 import ../plans { Plan }
 import ./svg { Reel }
 
-pub table Version | title: Str {
-  ordinary        | "Ordinary start and stop"
-  timed           | "Timed pushes"
-  attempt         | "Your attempt"
+// Which move a shot is of. This is the picture's only way to tell an attempt from a planned move.
+pub type Version = ordinary | timed | attempt(Attempt)
+
+// The sway that a move leaves on one cable.
+pub data Leftover { cable: Cable, sway: F64 }
+
+fn Version.move(self, plan: Plan) -> Move {
+  match self {
+    :ordinary => plan.chosen.ordinary
+    :timed => plan.chosen.timed
+    :attempt(tried) => tried.move
+  }
+}
+
+fn Version.leftovers(self, plan: Plan) -> List<Leftover> {
+  shown = plan.chosen.trials.shown()
+  match self {
+    :ordinary => shown.map(each => Leftover { cable: each.cable, sway: each.ordinary.leftover })
+    :timed => shown.map(each => Leftover { cable: each.cable, sway: each.timed.leftover })
+    :attempt(tried) =>
+      tried.outcomes.map(each => Leftover { cable: each.cable, sway: each.leftover })
+  }
+}
+
+fn Version.strike(self, plan: Plan) -> Strike? {
+  match self {
+    :ordinary => plan.ordinary_strike
+    :timed => none
+    :attempt(tried) => tried.as_measured().strike
+  }
 }
 
 pub data Shot {
   version: Version,
   move: Move,
   frames: List<Pose>,
-  alone: List<List<Pose>>,  // what each pulse would do by itself, thinned out for a chart
-  leftover: F64,
-  leftovers: List<F64>,  // on each cable that the plan shows
-  strike: Strike?,
+  alone: List<List<Pose>>,    // what each pulse would do by itself, thinned out for a chart
+  leftovers: List<Leftover>,  // on each cable that the plan shows
+  strike: Strike?,            // on the measured cable
+}
+
+// The sway that's left on the measured cable.
+pub fn Shot.leftover(self) -> F64 {
+  @leftovers.first_where(each => each.cable.is_as_measured())?.sway
+    else panic("one cable has no error")
 }
 
 pub data Footage { reel: Reel, shots: List<Shot> }
+
+pub fn Footage.has_attempt(self) -> Bool { @shots.any(shot => shot.version is :attempt(_)) }
 
 // Evenly spaced poses, close enough for straight lines between them to look smooth.
 pub fn record(move: Move, ticks: Int, what_if: WhatIf = WhatIf {}) -> List<Pose> {
@@ -51,47 +85,27 @@ pub fn thin_out(frames: [Pose], columns: Int = 600) -> List<Pose> {
   kept
 }
 
-fn Shot.new(
-  version: Version,
-  move: Move,
-  ticks: Int,
-  leftover: F64,
-  leftovers: [F64],
-  strike: Strike?,
-) -> Shot {
-  alone = move.run.pulses().map(pulse => thin_out(record(move, ticks, WhatIf { only: pulse })))
-  Shot { version, move, frames: record(move, ticks), alone, leftover, leftovers, strike }
+fn Shot.new(plan: Plan, version: Version, ticks: Int) -> Shot {
+  move = version.move(plan)
+  Shot {
+    version,
+    move,
+    frames: record(move, ticks),
+    alone: move.run.pulses().map(pulse => thin_out(record(move, ticks, WhatIf { only: pulse }))),
+    leftovers: version.leftovers(plan),
+    strike: version.strike(plan),
+  }
 }
 
+// Every shot goes on for as long as the slowest move is watched.
 pub fn Footage.new(plan: Plan, attempt: Attempt? = none) -> Footage {
-  var ticks = plan.chosen.timed.watched_until()  // The timed move is longer than the ordinary one.
-  if attempt is some(tried) { ticks = max(ticks, tried.move.watched_until()) }
+  var versions: List<Version> = [:ordinary, :timed]
+  if attempt is some(tried) { versions.push(:attempt(tried)) }
 
-  (measured, trials) = (plan.chosen.trials.as_measured(), plan.chosen.trials.shown())
-  ordinary = Shot(
-    :ordinary,
-    plan.chosen.ordinary,
-    ticks,
-    measured.ordinary.leftover,
-    trials.map(trial => trial.ordinary.leftover),
-    plan.ordinary_strike,
-  )
-  timed = Shot(
-    :timed,
-    plan.chosen.timed,
-    ticks,
-    measured.timed.leftover,
-    trials.map(trial => trial.timed.leftover),
-    none,
-  )
+  var ticks = 0
+  for version in versions { ticks = max(ticks, version.move(plan).watched_until()) }
 
-  var shots: List<Shot> = [ordinary, timed]
-  if attempt is some(tried) {
-    Outcome { leftover, strike, .. } = tried.as_measured()
-    leftovers = tried.outcomes.map(outcome => outcome.leftover)
-    shots.push(Shot(:attempt, tried.move, ticks, leftover, leftovers, strike))
-  }
-
+  shots = versions.map(version => Shot(plan, version, ticks))
   Footage { reel: reel_for(shots), shots }
 }
 

@@ -7,7 +7,7 @@ import ../report { centimeters, seconds }
 import ../units { meters }
 import ./captions
 import ./charts
-import ./footage { Footage, Shot }
+import ./footage { Footage, Shot, Version }
 import ./scene { Camera }
 import ./svg { Area, Section, section_width }
 import ./trial_bars
@@ -21,10 +21,23 @@ const padding = 18.0
 const card_width = section_width + 2.0 * padding
 const cards_top = 84.0
 
+table card_title(version: Version) -> Str {
+  :ordinary   => "Ordinary start and stop"
+  :timed      => "Timed pushes"
+  :attempt(_) => "Your attempt"
+}
+
+// The style sheet gives each card its color by this.
+table card_class(version: Version) -> Str {
+  :ordinary   => "ordinary"
+  :timed      => "timed"
+  :attempt(_) => "attempt"
+}
+
 fn heading(shot: Shot) -> Section {
   took = seconds(shot.move.seconds(shot.move.start(:hang)))
-  name = svg.text("heading solid", 0.0, 16.0, shot.version.title)
-  outcome = "takes {took}, and leaves {centimeters(shot.leftover)} of sway"
+  name = svg.text("heading solid", 0.0, 16.0, card_title(shot.version))
+  outcome = "takes {took}, and leaves {centimeters(shot.leftover())} of sway"
   Section { height: 30.0, drawing: "{name}{svg.text("large end", section_width, 16.0, outcome)}" }
 }
 
@@ -41,16 +54,16 @@ fn card(shot: Shot, sections: [Section], all_cards: [List<Section>]) -> Section 
   area = Area { x: 0.0, y: 0.0, width: card_width, height: y + padding }
   Section {
     height: area.height,
-    drawing: "<g class='{shot.version.name}'>{svg.rect("card", area)}{content}</g>\n",
+    drawing: "<g class='{card_class(shot.version)}'>{svg.rect("card", area)}{content}</g>\n",
   }
 }
 
-fn summary(plan: Plan, attempt: Attempt?) -> Text {
+fn summary(plan: Plan, footage: Footage) -> Text {
   Move { site, travel_height, .. } = plan.chosen.timed
-  cranes = if attempt is none {
-    "Both cranes have the same motors, and"
-  } else {
+  cranes = if footage.has_attempt() {
     "All three cranes have the same motors, and the first two"
+  } else {
+    "Both cranes have the same motors, and"
   }
 
   "A pane of {meters(site.pane.width)} × {meters(site.pane.height)} "
@@ -67,11 +80,11 @@ pub fn draw(plan: Plan, attempt: Attempt? = none) -> Text {
   sections: List<List<Section>> = footage.shots.map(shot => [
     heading(shot),
     Section { height: camera.area.height, drawing: scene.draw(camera, shot, footage.reel) },
-    captions.draw(plan, attempt, shot, footage.reel),
+    captions.draw(plan, shot, footage.reel),
     charts.lever(shot.move, footage),
     charts.pulse_swings(shot, footage),
     charts.sway(shot, footage),
-    trial_bars.draw(plan.chosen.trials.shown(), shot, footage),
+    trial_bars.draw(shot, footage),
   ])
   cards =
     List.filled_by(sections.size, index => card(footage.shots[index], sections[index], sections))
@@ -86,13 +99,13 @@ pub fn draw(plan: Plan, attempt: Attempt? = none) -> Text {
   var content = Html.join([
     svg.rect("page", page),
     svg.text("title", margin, 42.0, title),
-    svg.text("large quiet", margin, 67.0, summary(plan, attempt)),
+    svg.text("large quiet", margin, 67.0, summary(plan, footage)),
   ])
   for index, drawn in cards {
     content.add(svg.placed(margin + F64(index) * (card_width + margin), cards_top, drawn.drawing))
   }
 
-  styles: Html = if attempt is none { style } else { "{style}{attempt_style}" }
+  styles: Html = if footage.has_attempt() { "{style}{attempt_style}" } else { style }
   document: Html = """
     <svg xmlns='http://www.w3.org/2000/svg' viewBox='0 0 {page.width} {page.height}' role='img'>
     <title>{title}</title>
