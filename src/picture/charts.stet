@@ -114,20 +114,41 @@ fn widest_alone(footage: Footage) -> F64 {
   widest
 }
 
-// A row's height, and its pixels to the meter. The planned pulses are equally long, so rows that
-// are as tall as their shares are on one scale by themselves. An attempt's pulses may be of any
-// length, so beside one, every wave takes the scale of the widest.
-fn row_for(shot: Shot, index: Int, footage: Footage) -> (F64, F64) {
-  (own, widest) = (widest_sway(shot.alone[index]), widest_alone(footage))
-  height = match shot.move.run {
-    :planned(run) => quarter_height * F64(run.pulses()[index].lever.abs())
-    :driven(_) => (quarter_height * max(1.0, 4.0 * own / widest)).ceil()
+// A pulse's part of the chart: its height in pixels, and its wave's pixels to the meter.
+data Row { height: F64, scale: F64 }
+
+// A planned pulse's row is as tall as its share of a full push.
+fn share_heights(move: Move) -> List<F64> {
+  move.run.pulses().map(pulse => quarter_height * F64(pulse.lever.abs()))
+}
+
+// Each wave fills its row. The planned pulses are equally long, so that puts them on one scale.
+fn filled_rows(shot: Shot) -> List<Row> {
+  heights = share_heights(shot.move)
+  List.filled_by(heights.size, index => Row {
+    height: heights[index],
+    scale: wave_reach * heights[index] / widest_sway(shot.alone[index]),
+  })
+}
+
+// An attempt's pulses may be of any length. So beside one, all the waves take the scale at which
+// the `widest` fills a full push's row, and the attempt's rows are as tall as their waves need.
+fn rows_on_one_scale(shot: Shot, widest: F64) -> List<Row> {
+  heights = match shot.version {
+    :ordinary | :timed => share_heights(shot.move)
+    :attempt(_) => shot.alone.map(frames => {
+      (quarter_height * max(1.0, 4.0 * widest_sway(frames) / widest)).ceil()
+    })
   }
 
+  heights.map(height => Row { height, scale: wave_reach * 4.0 * quarter_height / widest })
+}
+
+fn pulse_rows(shot: Shot, footage: Footage) -> List<Row> {
   if footage.has_attempt() {
-    (height, wave_reach * 4.0 * quarter_height / widest)
+    rows_on_one_scale(shot, widest_alone(footage))
   } else {
-    (height, wave_reach * height / own)
+    filled_rows(shot)
   }
 }
 
@@ -135,12 +156,11 @@ fn row_for(shot: Shot, index: Int, footage: Footage) -> (F64, F64) {
 // the timed pulses cancel: one's crests are above the next one's troughs.
 pub fn pulse_swings(shot: Shot, footage: Footage) -> Section {
   move = shot.move
-  pulses = move.run.pulses()
-  rows = List.filled_by(pulses.size, index => row_for(shot, index, footage))
-  chart = Chart(rows.sum(row => row.0), footage.reel)
+  rows = pulse_rows(shot, footage)
+  chart = Chart(rows.sum(row => row.height), footage.reel)
   var layers = List<Html>(), y = chart.area.y
-  for index, pulse in pulses {
-    (height, scale) = rows[index]
+  for index, pulse in move.run.pulses() {
+    Row { height, scale } = rows[index]
     x = chart.x(move.seconds(move.start(:traverse) + pulse.start))
     width = chart.x(move.seconds(move.start(:traverse) + pulse.end)) - x
     plumb = y + height / 2.0

@@ -46,10 +46,10 @@ test "the scales grow to take in an attempt that's stronger than the plan" {
   footage = Footage(plan, attempt_at(job, "push 100% at 0 for 1\nbrake 100% at 3 for 1"))
   expect strongest_push(Footage(plan)).is_near(0.2, 1e-9) and strongest_push(footage) == 0.8
 
-  (_, common) = row_for(footage.shots[0], 0, footage)
+  common = pulse_rows(footage.shots[0], footage)[0].scale
   for shot in footage.shots {
     for index, frames in shot.alone {
-      (height, scale) = row_for(shot, index, footage)
+      Row { height, scale } = pulse_rows(shot, footage)[index]
       expect scale == common and scale * widest_sway(frames) < height / 2.0
     }
   }
