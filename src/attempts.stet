@@ -1,11 +1,10 @@
 // What comes of an apprentice's pulses, beside a plan. The attempt may hit anything.
 import ./cables { Cable }
-import ./drive { Drive, Unfinished }
+import ./drive { Drive, Unfinished, WrittenPulse }
 import ./forecast { Strike, WildSwing }
 import ./moves { Move, WhatIf }
 import ./planning/candidates { Candidate }
 import ./plans { Plan }
-import ./trolley { Pulse }
 import ./units { Meters, Position, meters }
 
 const longest_travel: Position = 1000
@@ -49,8 +48,7 @@ pub fn Refusal.explain(self) -> Text {
   }
 }
 
-// The pulses' ticks count from the end of the lift, and their levers are in percent.
-pub fn try_out(plan: Plan, pulses: [Pulse]) -> Attempt {
+pub fn try_out(plan: Plan, pulses: [WrittenPulse]) -> Attempt {
   // It has the plan's site, lift and lowering, and these pulses drive the plan's motors.
   claim if succeeds {
     identical(result.move, Move { ..plan.chosen.timed, run: result.move.run })

@@ -9,6 +9,14 @@ import ./units { Meters, Motors, Position }
 
 const speeds_in_a_meter_a_second = 100_000_000
 
+// A pulse as the apprentice wrote it, for the ticks `start..end` from the end of the lift. It asks
+// for `percent` of the acceleration limit toward the destination, or is a brake if that's negative.
+pub data WrittenPulse { start: Int, end: Int, percent: Int }
+
+fn WrittenPulse.percent_at(self, tick: Int) -> Int {
+  if @start <= tick < @end { @percent } else { 0 }
+}
+
 // The ticks `start..end`, in which the lever is steady. The speed and the steps are those at
 // `start`.
 data Leg { start: Int, end: Int, lever: Int, speed: Int, steps: Int }
@@ -56,9 +64,9 @@ spec fn keeps_limits(leg: Leg, motors: Motors) -> Bool {
 }
 
 // In each tick, the leg has what the pulses add up to, or else the nearest that's allowed.
-spec fn obeys(leg: Leg, pulses: [Pulse], motors: Motors) -> Bool {
+spec fn obeys(leg: Leg, pulses: [WrittenPulse], motors: Motors) -> Bool {
   every tick in leg.start..leg.end {
-    asked = pulses.sum(pulse => pulse.lever_at(tick)) * motors.acceleration.units * motors.tick_ms
+    asked = pulses.sum(pulse => pulse.percent_at(tick)) * motors.acceleration.units * motors.tick_ms
     leg.lever == asked
       or not is_allowed(leg.lever + (asked - leg.lever).sign(), speed_in(leg, tick), motors)
   }
@@ -70,16 +78,15 @@ fn full_lever(motors: Motors) -> Int { 100 * motors.acceleration.units * motors.
 fn full_speed(motors: Motors) -> Int { 100_000 * motors.speed.units }
 
 // What the pulses add up to in a tick.
-fn asked_lever(pulses: [Pulse], tick: Int, motors: Motors) -> Int {
-  pulses.sum(pulse => pulse.lever_at(tick)) * motors.acceleration.units * motors.tick_ms
+fn asked_lever(pulses: [WrittenPulse], tick: Int, motors: Motors) -> Int {
+  pulses.sum(pulse => pulse.percent_at(tick)) * motors.acceleration.units * motors.tick_ms
 }
 
 fn allowed_lever(asked: Int, speed: Int, motors: Motors) -> Int {
   asked.clamp(max(-full_lever(motors), -speed), min(full_lever(motors), full_speed(motors) - speed))
 }
 
-// The pulses' levers are in percent of the acceleration limit, toward the destination.
-pub fn Drive.new(pulses: [Pulse], motors: Motors, destination: Position) -> Drive {
+pub fn Drive.new(pulses: [WrittenPulse], motors: Motors, destination: Position) -> Drive {
   claim if succeeds { result.motors == motors }
   claim if succeeds {
     every leg in result.legs { obeys(leg, pulses, motors) }
@@ -88,7 +95,7 @@ pub fn Drive.new(pulses: [Pulse], motors: Motors, destination: Position) -> Driv
   // No push is left out after the run's end.
   claim if succeeds {
     every tick: Size {
-      tick < result.ticks() or pulses.sum(pulse => pulse.lever_at(tick)) <= 0
+      tick < result.ticks() or pulses.sum(pulse => pulse.percent_at(tick)) <= 0
     }
   }
 

@@ -72,8 +72,16 @@ test "the trolley does what a motor that's held back in each tick would do" (
   goes_left: Bool,
 ) {
   // The first pulse is sure to move it, and the last to stop it.
-  pulses = [Pulse { start: 0, end: 1, lever: 1 }, Pulse { start: 130, end: 260, lever: -100 }]
-    + written.map(((at, lasting, lever)) => Pulse { start: 1 + at, end: 2 + at + lasting, lever })
+  pulses = [
+    WrittenPulse { start: 0, end: 1, percent: 1 },
+    WrittenPulse { start: 130, end: 260, percent: -100 },
+  ]
+    + written.map(((at, lasting, percent)) => WrittenPulse {
+      start: 1 + at,
+      end: 2 + at + lasting,
+      percent,
+    })
+
   ahead = if goes_left { -1.0 } else { 1.0 }
   limits = Motors { speed, acceleration, hoist_speed: 1, tick_ms }
   drive = Drive(pulses, limits, if goes_left { -1 } else { 1 })
@@ -81,7 +89,7 @@ test "the trolley does what a motor that's held back in each tick would do" (
   (seconds, limit) = (F64(tick_ms) / 1000.0, F64(acceleration))
   var place = 0.0, velocity = 0.0, top = 0.0, held_back = 0, stopped = 0
   for tick in 0..260 {
-    asked = limit * F64(pulses.sum(pulse => pulse.lever_at(tick))) / 100.0
+    asked = limit * F64(pulses.sum(pulse => pulse.percent_at(tick))) / 100.0
     next = (velocity + asked.clamp(-limit, limit) * seconds).clamp(0.0, F64(speed))
     push = (next - velocity) / seconds
     if not push.is_near(asked, 1e-10) { held_back += 1 }

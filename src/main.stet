@@ -3,13 +3,13 @@ import cli
 import io
 import system
 import ./attempts
+import ./drive { WrittenPulse }
 import ./jobs { CableError, Job }
 import ./picture/page
 import ./planner
 import ./report
 import ./site { Obstacle, Pane, Site }
 import ./timings
-import ./trolley { Pulse }
 import ./units { Length, Limit, Motors, Position, TickMs }
 
 type PulseCount = Int where 2 <= it <= 3
@@ -83,7 +83,7 @@ fn report_error(exit_code: u8, message: Str) -> u8 {
   io.report(exit_code, "glassmove: {system.unquoted_line(message)}")
 }
 
-fn read_attempt(options: Options) -> List<Pulse>? {
+fn read_attempt(options: Options) -> List<WrittenPulse>? {
   file = try options.attempt
   timings.read(io.reader_or_stdin(file.path()).read_all(), options.tick)
 }

@@ -1,5 +1,5 @@
 import math { pi }
-import ./drive { Drive }
+import ./drive { Drive, WrittenPulse }
 import ./site { Pane }
 import ./trolley { Split, Traverse }
 import ./units { Motors }
@@ -72,7 +72,10 @@ test "a wrong cable changes the swing and not the heights" {
 }
 
 test "a lever that's worked by hand as the ordinary move's is makes the same move" {
-  pulses = [Pulse { start: 0, end: 100, lever: 100 }, Pulse { start: 500, end: 600, lever: -100 }]
+  pulses = [
+    WrittenPulse { start: 0, end: 100, percent: 100 },
+    WrittenPulse { start: 500, end: 600, percent: -100 },
+  ]
   planned = poses(sample(:whole))
   driven = poses(Move { ..sample(:whole), run: :driven(Drive(pulses, motors, 10)) })
   expect driven.size == planned.size

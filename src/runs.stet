@@ -61,7 +61,7 @@ pub fn Run.top_speed(self) -> F64 {
 // The lever's setting for a full push.
 pub fn Run.full_push(self) -> Int {
   match self {
-    :planned(_) => 4
+    :planned(_) => trolley.quarters_in_a_full_push
     :driven(run) => run.full_push()
   }
 }

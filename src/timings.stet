@@ -1,12 +1,12 @@
 // Reads an apprentice's lever timings, which have a line such as "push 100% at 0 for 0.62" for each
 // pulse.
-import ./trolley { Pulse }
+import ./drive { WrittenPulse }
 import ./units { TickMs }
 
 const most_pulses = 12
 const byte_order_mark = "\u{feff}"
 
-type Percent = Int where 1 <= it <= 100
+type LeverPercent = Int where 1 <= it <= 100
 type Thousandths = Decimal(3)
 type Seconds = Thousandths where 0 <= it <= 3600
 
@@ -24,9 +24,8 @@ pub fn Mistake.explain(self) -> Text {
   }
 }
 
-// The pulses' ticks count from the end of the lift, and their levers are in percent.
-pub fn read(file: [u8], tick_ms: TickMs) -> List<Pulse> {
-  var pulses = List<Pulse>(), number = 0
+pub fn read(file: [u8], tick_ms: TickMs) -> List<WrittenPulse> {
+  var pulses = List<WrittenPulse>(), number = 0
   for line in (file.strip_prefix(byte_order_mark) else file).split('\n') {
     number += 1
     written = line.trim()
@@ -42,7 +41,7 @@ pub fn read(file: [u8], tick_ms: TickMs) -> List<Pulse> {
   pulses
 }
 
-fn read_pulse(line: [u8], tick_ms: TickMs) -> Pulse? {
+fn read_pulse(line: [u8], tick_ms: TickMs) -> WrittenPulse? {
   [kind, share, "at", at, "for", lasting] = (try line.utf8()).words().list() else return none
   direction = match kind {
     "push" => 1
@@ -50,10 +49,10 @@ fn read_pulse(line: [u8], tick_ms: TickMs) -> Pulse? {
     else => return none
   }
 
-  percent = try Percent.of(try (try share.strip_suffix("%")).parse_digits(10))
+  percent = try LeverPercent.of(try (try share.strip_suffix("%")).parse_digits(10))
   start = nearest_ticks(try read_seconds(at), tick_ms)
   end = start + nearest_ticks(try read_seconds(lasting), tick_ms)
-  Pulse { start, end, lever: direction * percent }
+  WrittenPulse { start, end, percent: direction * percent }
 }
 
 // A Decimal would also take a sign, an exponent or a fourth decimal that's 0.

@@ -1,15 +1,17 @@
 const tap = "push 100% at 0 for 0.62\n"
 
 test "pushes and brakes are read in any order, in ticks and percent" {
-  expect read("brake 50% at 10 for 1.24\n{tap}", 20)
-    == [Pulse { start: 500, end: 562, lever: -50 }, Pulse { start: 0, end: 31, lever: 100 }]
+  expect read("brake 50% at 10 for 1.24\n{tap}", 20) == [
+    WrittenPulse { start: 500, end: 562, percent: -50 },
+    WrittenPulse { start: 0, end: 31, percent: 100 },
+  ]
 }
 
 test "at and for are rounded separately, and halves go up" {
-  expect read("push 1% at 0.01 for 0.01", 20) == [Pulse { start: 1, end: 2, lever: 1 }]
-  expect read("push 1% at 0.009 for 0.029", 20) == [Pulse { start: 0, end: 1, lever: 1 }]
+  expect read("push 1% at 0.01 for 0.01", 20) == [WrittenPulse { start: 1, end: 2, percent: 1 }]
+  expect read("push 1% at 0.009 for 0.029", 20) == [WrittenPulse { start: 0, end: 1, percent: 1 }]
   expect read("push 1% at 3600 for 3600.000", 1)
-    == [Pulse { start: 3_600_000, end: 7_200_000, lever: 1 }]
+    == [WrittenPulse { start: 3_600_000, end: 7_200_000, percent: 1 }]
 }
 
 test "comments, blank lines and an editor's habits don't matter" {
@@ -64,7 +66,7 @@ type Milliseconds = Int where 0 <= it <= 3_600_000
 
 test "any pulse that's written out is read to the nearest ticks" (
   is_push: Bool,
-  percent: Percent,
+  percent: LeverPercent,
   times: (Milliseconds, Milliseconds),
   tick_ms: TickMs,
 ) {
@@ -77,6 +79,6 @@ test "any pulse that's written out is read to the nearest ticks" (
   if lasting == 0 {
     expect read(line, tick_ms) fails :no_ticks(1)
   } else {
-    expect read(line, tick_ms) == [Pulse { start, end: start + lasting, lever }]
+    expect read(line, tick_ms) == [WrittenPulse { start, end: start + lasting, percent: lever }]
   }
 }

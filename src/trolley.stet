@@ -8,6 +8,9 @@
 // distance is cut into just as many equal steps as the run covers, so that nothing is rounded.
 import ./units { Motors, Position }
 
+// A planned run's lever, when it's all the way over.
+pub const quarters_in_a_full_push = 4
+
 // How each acceleration is split: the pulses' shares of it, in quarters.
 pub table Split | pulses: Int | first: Int | second: Int | third: Int {
   whole         | 1           | 4          | 0           | 0
@@ -117,7 +120,9 @@ pub fn Traverse.ticks(self) -> Int {
 }
 
 // How many steps there are from the pickup to the destination.
-fn Traverse.total_steps(self) -> Int { 8 * @profile.ramp * @profile.brake_at }
+fn Traverse.total_steps(self) -> Int {
+  2 * quarters_in_a_full_push * @profile.ramp * @profile.brake_at
+}
 
 fn Traverse.meters(self, steps: F64) -> F64 { F64(@destination) * (steps / F64(@total_steps())) }
 
@@ -138,8 +143,10 @@ pub fn Traverse.top_speed(self) -> F64 {
   @meters(F64(top)).abs() / @motors.seconds(1)
 }
 
-// A push, or a brake if `lever` is negative, for the ticks `start..end`. Pulses that overlap add
-// up.
+// A push that the trolley gets, or a brake if `lever` is negative, for the ticks `start..end`.
+// Pulses that overlap add up. As in a State, the lever is in the units of the run that it comes
+// from: for a Traverse that's quarters of a full push, and for a Drive it's the speed that a tick
+// adds. The run's `acceleration` turns either into m/s².
 pub data Pulse { start: Int, end: Int, lever: Int }
 
 pub fn Pulse.lever_at(self, tick: Int) -> Int {

@@ -2,12 +2,16 @@
 import markup
 import ../moves { Move, Pose }
 import ../report { centimeters, pulse_name }
+import ../trolley { quarters_in_a_full_push }
 import ./footage { Footage, Shot, thin_out, widest_sway }
 import ./svg { Area, Change, Reel, Section, section_width }
 
 // In pixels: the room for a chart's title above it, and for its labels to the left.
 const title_height = 30.0
 const gutter = 76.0
+
+// The charts are laid out in quarters of a full push.
+const full_push = F64(quarters_in_a_full_push)
 
 // How far the lever turns for each quarter of the strongest push.
 const degrees_per_quarter = 9.0
@@ -69,7 +73,7 @@ pub fn lever(move: Move, footage: Footage) -> Section {
   reel = footage.reel
   chart = Chart(72.0, reel)
   neutral = chart.area.middle_y()
-  quarters = 4.0 * move.run.acceleration(1).abs() / strongest_push(footage)
+  quarters = full_push * move.run.acceleration(1).abs() / strongest_push(footage)
   changes = lever_changes(move).map(change => Change { ..change, amount: quarters * change.amount })
   var points = List<(F64, F64)>(), y = neutral
   for change in changes {
@@ -137,11 +141,11 @@ fn rows_on_one_scale(shot: Shot, widest: F64) -> List<Row> {
   heights = match shot.version {
     :ordinary | :timed => share_heights(shot.move)
     :attempt(_) => shot.alone.map(frames => {
-      (quarter_height * max(1.0, 4.0 * widest_sway(frames) / widest)).ceil()
+      (quarter_height * max(1.0, full_push * widest_sway(frames) / widest)).ceil()
     })
   }
 
-  heights.map(height => Row { height, scale: wave_reach * 4.0 * quarter_height / widest })
+  heights.map(height => Row { height, scale: wave_reach * full_push * quarter_height / widest })
 }
 
 fn pulse_rows(shot: Shot, footage: Footage) -> List<Row> {
