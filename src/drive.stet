@@ -3,7 +3,7 @@
 //
 // It's all in whole numbers, so that nothing is rounded. Speed is in units of 10⁻⁸ m/s, and the
 // lever is what a tick adds to the speed. A step is half as far as one unit of speed goes in a
-// tick.
+// tick. So a tick covers its first speed plus its last in steps, with no halves from their average.
 import ./trolley { Pulse, State }
 import ./units { Meters, Motors, Position }
 
@@ -137,6 +137,8 @@ pub fn Drive.state(self, tick: Int) -> State {
   if tick < 0 { return State { lever: 0, speed: 0, steps: 0 } }
   if tick >= @ticks() { return State { lever: 0, speed: 0, steps: @total_steps() } }
   leg = @legs[@legs.partition_point(each => each.end <= tick)]
+
+  // A State's speed is in steps a tick, and each unit of a leg's speed covers two steps in a tick.
   State { lever: leg.lever, speed: 2 * leg.speed_at(tick), steps: leg.steps_at(tick) }
 }
 

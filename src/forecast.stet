@@ -128,32 +128,33 @@ fn strike_in_step(earlier: Pose, later: Pose, obstacles: [Obstacle]) -> Strike? 
     reach.bottom < each.height and reach.left < each.right and each.left < reach.right
   })
 
-  strike = try (strike_at(later, near) else strike_between(earlier, later, near))
-  Strike { ..strike, seconds: later.seconds }
+  contact = try (contact_at(later, near) else contact_between(earlier, later, near))
+  Strike { seconds: later.seconds, obstacle: contact.obstacle }
 }
+
+// What the pane is touching. With no obstacle, it's the floor.
+data Contact { obstacle: Obstacle? }
 
 // Poses that are this near each other, in meters, have nothing between them.
 const finest_shift = 0.0001
 
 // Halves the way between two poses for as long as something is near enough to be hit on it.
-fn strike_between(earlier: Pose, later: Pose, obstacles: [Obstacle]) -> Strike? {
+fn contact_between(earlier: Pose, later: Pose, obstacles: [Obstacle]) -> Contact? {
   shift = earlier.greatest_shift(later)
   middle = earlier.halfway_to(later)
-  if shift < finest_shift or strike_at(middle, obstacles, margin: shift / 2.0) is none {
+  if shift < finest_shift or contact_at(middle, obstacles, margin: shift / 2.0) is none {
     return none
   }
 
-  strike_at(middle, obstacles)
-    else strike_between(earlier, middle, obstacles)
-    else strike_between(middle, later, obstacles)
+  contact_at(middle, obstacles)
+    else contact_between(earlier, middle, obstacles)
+    else contact_between(middle, later, obstacles)
 }
 
-fn strike_at(pose: Pose, obstacles: [Obstacle], margin: F64 = 0.0) -> Strike? {
+fn contact_at(pose: Pose, obstacles: [Obstacle], margin: F64 = 0.0) -> Contact? {
   outline = Outline(pose, margin)
-  if outline.bounds().bottom < -resting_depth {
-    return Strike { seconds: pose.seconds, obstacle: none }
-  }
+  if outline.bounds().bottom < -resting_depth { return Contact { obstacle: none } }
 
   obstacle = try obstacles.first_where(each => outline.overlaps(each))
-  Strike { seconds: pose.seconds, obstacle }
+  Contact { obstacle }
 }

@@ -115,12 +115,12 @@ test "a tilted pane hits with its own sides, and not its box's" {
     angle: 45.0.to_radians(),
   }
 
-  expect strike_at(pose, [Obstacle { left: 2, right: 3, height: 0.75 }]) is none
-  expect strike_at(pose, [Obstacle { left: 2, right: 3, height: 0.76 }]) is not none
-  expect strike_at(pose, [Obstacle { left: 0, right: 1, height: 0.58 }]) is none
-  expect strike_at(pose, [Obstacle { left: 0, right: 1, height: 0.59 }]) is not none
-  expect strike_at(pose, [Obstacle { left: 2.83, right: 3, height: 9 }]) is none
-  expect strike_at(pose, [Obstacle { left: 2.82, right: 3, height: 9 }]) is not none
+  expect contact_at(pose, [Obstacle { left: 2, right: 3, height: 0.75 }]) is none
+  expect contact_at(pose, [Obstacle { left: 2, right: 3, height: 0.76 }]) is not none
+  expect contact_at(pose, [Obstacle { left: 0, right: 1, height: 0.58 }]) is none
+  expect contact_at(pose, [Obstacle { left: 0, right: 1, height: 0.59 }]) is not none
+  expect contact_at(pose, [Obstacle { left: 2.83, right: 3, height: 9 }]) is none
+  expect contact_at(pose, [Obstacle { left: 2.82, right: 3, height: 9 }]) is not none
 }
 
 test "a corner that clips an obstacle between two poses hits it, and one that just misses doesn't" {
@@ -129,7 +129,7 @@ test "a corner that clips an obstacle between two poses hits it, and one that ju
   earlier = Pose { seconds: 0.0, stage: :lower, trolley: 0.0, height: 1.1, pendulum }
   later = Pose { ..earlier, trolley: 0.2, height: 0.9 }
   clipped = Obstacle { left: -2, right: -0.95, height: 1.051 }
-  expect strike_at(each(earlier, later), [clipped]) is none
-  expect strike_between(earlier, later, [clipped])?.obstacle == clipped
-  expect strike_between(earlier, later, [Obstacle { ..clipped, height: 1.049 }]) is none
+  expect contact_at(each(earlier, later), [clipped]) is none
+  expect contact_between(earlier, later, [clipped])?.obstacle == clipped
+  expect contact_between(earlier, later, [Obstacle { ..clipped, height: 1.049 }]) is none
 }

@@ -76,11 +76,11 @@ pub fn Obstacle.title(self) -> Text {
 fn read_length(text: Str) -> Length? { Length.of(try Meters.read(text.trim())) }
 fn read_position(text: Str) -> Position? { Position.of(try Meters.read(text.trim())) }
 
-// A comma or a bare number is what's left over from a decimal comma, or from a second obstacle.
+// A bare number is what's left over from a decimal comma.
 fn is_name(text: Str) -> Bool {
   bare = unicode.trim(text)
   is_number = not bare.is_empty() and bare.chars.all(char => char is '0'..='9' | '.')
-  not is_number and not text.chars.any(char => char == ',' or char.is_unsafe_to_print())
+  not is_number and not text.chars.any(char => char.is_unsafe_to_print())
 }
 
 pub Pane is Shown {
@@ -105,10 +105,12 @@ pub Obstacle is FromText {
 
   fn read(text: Str) -> Obstacle? {
     parts = text.split(',').list()
-    if parts.size < 3 { return none }
+
+    // A fifth part comes from a decimal comma, a comma in the name or a second obstacle.
+    if parts.size < 3 or parts.size > 4 { return none }
     left = try read_position(parts[0])
     right = try read_position(parts[1])
-    name = parts[3..].join(",")
+    name = parts.get(3) else ""
     if left >= right or not is_name(name) { return none }
     Obstacle { left, right, height: try read_length(parts[2]), name: name.trim() }
   }
