@@ -2,11 +2,12 @@
 import cli
 import io
 import system
-import ./attempts
+import ./attempts { Attempt }
 import ./drive { WrittenPulse }
 import ./jobs { CableError, Job }
 import ./picture/page
 import ./planner
+import ./plans { Plan }
 import ./report
 import ./site { Obstacle, Pane, Site }
 import ./timings
@@ -88,10 +89,32 @@ fn read_attempt(options: Options) -> List<WrittenPulse>? {
   timings.read(io.reader_or_stdin(file.path()).read_all(), options.tick)
 }
 
-fn would_replace_attempt(options: Options) -> Bool {
-  file = options.attempt else return false
-  (some(written), some(saved)) = (file.path(), options.out.path()) else return false
-  io.is_same_file(written, saved)
+// Where the picture goes.
+type Output =
+  | safe(Path?)        // to a file that isn't the attempt's, or with none, to standard output
+  | unknown(io.Error)  // The system can't say whether it's the attempt's file.
+
+data SameFile {}
+
+// An unknown file only stops the save, so that any other mistake is told first.
+fn find_output(options: Options) -> Output {
+  out = options.out.path()
+  if out is some(saved) and options.attempt is some(file) and file.path() is some(written) {
+    is_same = io.is_same_file(written, saved) catch e { return :unknown(e) }
+    if is_same { fail SameFile {} }
+  }
+
+  :safe(out)
+}
+
+fn save_picture(output: Output, plan: Plan, attempt: Attempt?) {
+  match output {
+    :safe(out) => {
+      picture = page.draw(plan, attempt)
+      io.save_or_print(out, add => add(picture))
+    }
+    :unknown(e) => fail e
+  }
 }
 
 fn main() -> u8 {
@@ -141,14 +164,7 @@ fn main() -> u8 {
 
   options = cli.read<Options>("glassmove") catch e { return cli.report(e) }
 
-  // Files that can't be told apart only stop the save, so that any other mistake is told first.
-  var unsafe_to_save: io.Error? = none
-  is_one_file = would_replace_attempt(options) catch e {
-    unsafe_to_save = e
-    false
-  }
-
-  if is_one_file {
+  output = find_output(options) catch SameFile(_) {
     return report_error(
       2,
       "--out and --attempt name the same file, so the picture would replace the timings",
@@ -168,11 +184,7 @@ fn main() -> u8 {
     return report_error(1, refusal.explain())
   }
 
-  if unsafe_to_save is some(e) { return report_error(3, "{e}") }
-  picture = page.draw(plan, attempt)
-  io.save_or_print(options.out.path(), add => add(picture)) catch e {
-    return report_error(3, "{e}")
-  }
+  save_picture(output, plan, attempt) catch e { return report_error(3, "{e}") }
 
   // A printed picture has standard output to itself.
   text = report.describe(plan, attempt)

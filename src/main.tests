@@ -11,7 +11,7 @@ const hop = "--cable 2 --pane 1x1 --to 1"
 const yard_report: Str = embed "../test/yard.txt"
 
 // Each file has a job's options on its first line, and then the plan that's printed for it.
-const plans = embed "../test/plans/"
+const job_plans = embed "../test/plans/"
 
 // These have the options, an attempt's file, a line of dashes and the plan.
 const attempt_plans = embed "../test/attempts/"
@@ -24,7 +24,7 @@ test "the plan is printed, and the picture is saved" with scenarios {
 }
 
 test "each job in test/plans prints its plan" with scenarios {
-  (_, file) = each(plans)
+  (_, file) = each(job_plans)
   (options, some(printed)) = file.utf8_lossy().cut('\n') else panic("a plan follows the options")
   with_tool(() => {
     expect run_command(options) == CommandResult { stdout: printed }
