@@ -342,3 +342,35 @@ test "a dash isn't the same file as anything" with scenarios {
     expect run_command("{hop} {options}", input: late).exit_code == 0
   })
 }
+
+const failed_jobs: List<(Text, Int, Text)> = [
+  (
+    "--obstacle 3,6,2.5,van --lift 2.7 -o a.svg",
+    1,
+    "too low to keep the pane and its swing 0.2 m above the van at 3 m",
+  ),
+  (
+    "--obstacle 4,5,9,tower -o a.svg",
+    1,
+    "clearing the tower at 4 m takes a lift of at least 9.2 m",
+  ),
+  ("--tick 1000 --obstacle 3,6,5,van --obstacle 11.1,12,1,wall -o a.svg", 1, "--tick"),
+  // The system can't say whether this -o is the attempt's file, but a refusal is told first.
+  (
+    "--obstacle 0.9,2,1,post --attempt mine.txt -o mine.txt/a.svg",
+    1,
+    "start inside the post at 0.9 m",
+  ),
+  ("--attempt mine.txt -o mine.txt/a.svg", 3, "mine.txt"),
+]
+
+test "a job that fails saves nothing, and leaves the attempt's file as it was" with scenarios {
+  (options, exit_code, reason) = each(failed_jobs)
+  written = "push 100% at 0 for 1\nbrake 100% at 12 for 1\n"
+  with_tool(() => {
+    write_file("mine.txt", written)
+    outcome = run_command("--cable 6 --pane 2x1.5 --to 10 {options}")
+    expect outcome.exit_code == exit_code and outcome.stderr.contains(reason)
+    expect outcome.stdout == "" and read_file("a.svg") is none and read_file("mine.txt") == written
+  })
+}
