@@ -1,5 +1,6 @@
 import ./jobs { Job }
 import ./planner
+import ./ranges { OneToThree }
 import ./samples { attempt_at, late, long_haul, on_time, van, wall, yard }
 import ./site { Obstacle }
 import ./timings
@@ -95,12 +96,11 @@ test "a narrow pane can't slip through a thin post between two steps of the simu
   expect attempt.outcomes.all(outcome => outcome.strike?.obstacle?.name == "post")
 }
 
-type Step = Int where 1 <= it <= 3
 type Millimeters = Int where 0 <= it <= 600
 
 test "an attempt with the ordinary move's commands is told the same first hit" (
-  speed: Step,
-  width: Step,
+  speed: OneToThree,
+  width: OneToThree,
   beyond: Millimeters,
   height: Millimeters,
   goes_left: Bool,

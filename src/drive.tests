@@ -1,3 +1,4 @@
+import ./ranges { UsualLimit, UsualTick }
 import ./timings
 
 const motors = Motors { speed: 1, acceleration: 0.8, hoist_speed: 1, tick_ms: 20 }
@@ -61,26 +62,22 @@ test "the largest figures don't overflow" {
 type Tick = Int where 0 <= it <= 60
 type Share = Int where -100 <= it <= 100
 type Written = List<(Tick, Tick, Share)> where it.size <= 11
-type Usual = units.Limit where 0.1 <= it <= 5
-type UsualTick = Int where 10 <= it <= 1000
 
 test "the trolley does what a motor that's held back in each tick would do" (
   written: Written,
-  speed: Usual,
-  acceleration: Usual,
+  speed: UsualLimit,
+  acceleration: UsualLimit,
   tick_ms: UsualTick,
   goes_left: Bool,
 ) {
   // The first pulse is sure to move it, and the last to stop it.
-  pulses = [
+  var pulses: List<WrittenPulse> = [
     WrittenPulse { start: 0, end: 1, percent: 1 },
     WrittenPulse { start: 130, end: 260, percent: -100 },
   ]
-    + written.map(((at, lasting, percent)) => WrittenPulse {
-      start: 1 + at,
-      end: 2 + at + lasting,
-      percent,
-    })
+  for (at, lasting, percent) in written {
+    pulses.push(WrittenPulse { start: 1 + at, end: 2 + at + lasting, percent })
+  }
 
   ahead = if goes_left { -1.0 } else { 1.0 }
   limits = Motors { speed, acceleration, hoist_speed: 1, tick_ms }

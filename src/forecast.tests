@@ -1,50 +1,33 @@
 import ./pendulum { Pendulum }
-import ./samples { trace_edge }
-import ./site { Pane, Site }
-import ./trolley { Split, Traverse }
+import ./samples { gentle_motors, low_wall, sample_move, trace_edge }
+import ./site { Pane }
+import ./trolley { Traverse }
 import ./units { Motors }
 
-const motors = Motors { speed: 1, acceleration: 0.5, hoist_speed: 0.5, tick_ms: 20 }
-const wall = Obstacle { left: 11.5, right: 12, height: 2, name: "wall" }
-
-fn sample(split: Split) -> Move {
-  Move {
-    site: Site {
-      pane: Pane { width: 2, height: 1.5 },
-      cable: 6,
-      obstacles: [wall],
-      destination: 10,
-    },
-    run: :planned(Traverse(10, motors, split, 100)),
-    travel_height: 2.911,
-    end_height: 0.2,
-  }
-}
-
 test "a timed move sweeps little more than a still pane would" {
-  forecast = predict(sample(:in_three))
+  forecast = predict(sample_move(:in_three))
   expect -1.005 <= forecast.crossing.left <= -1 and 11 <= forecast.crossing.right <= 11.005
   expect 2.87 <= forecast.crossing.bottom <= 2.89  // A corner dips as the pane tilts.
   expect forecast.landing == Sweep { left: 8.999, right: 11.001, bottom: 0.199 }
-  expect first_strike(sample(:in_three)) is none
+  expect first_strike(sample_move(:in_three)) is none
 }
 
 test "an ordinary move sways into the wall after the trolley has stopped" {
-  move = sample(:whole)
-  expect predict(move).leftover > 0.8 and predict(move).landing.right > wall.left
+  move = sample_move(:whole)
+  expect predict(move).leftover > 0.8 and predict(move).landing.right > low_wall.left
   strike = first_strike(move) else panic("it should hit")
-  expect strike.obstacle == wall and strike.seconds > move.seconds(move.start(:lower))
+  expect strike.obstacle == low_wall and strike.seconds > move.seconds(move.start(:lower))
 }
 
 test "a swaying pane that's lowered too far hits the floor with a corner" {
-  var move = Move { ..sample(:whole), end_height: 0.01 }
+  var move = Move { ..sample_move(:whole), end_height: 0.01 }
   move.site.obstacles = []
   expect first_strike(move) is some(Strike { obstacle: none, .. })
 }
 
 test "a swing that's too wild isn't predicted" {
-  run = Traverse(100, Motors { ..motors, speed: 30, acceleration: 20 }, :whole, 0)
-  expect predict(Move { ..sample(:whole), run: :planned(run) }) fails WildSwing {}
+  run = Traverse(100, Motors { ..gentle_motors, speed: 30, acceleration: 20 }, :whole, 0)
+  expect predict(Move { ..sample_move(:whole), run: :planned(run) }) fails WildSwing {}
 }
 
 // The highest that the pane's edge goes, and whether its cable always pulls.
@@ -56,7 +39,7 @@ fn extremes(move: Move) -> (F64, Bool) {
 }
 
 test "a corner that reaches the rail is too wild, even on a taut cable" {
-  var move = sample(:whole)
+  var move = sample_move(:whole)
   move.site.pane.width = 6
   move.travel_height = 5.9
   (highest, is_taut) = extremes(move)
@@ -65,8 +48,9 @@ test "a corner that reaches the rail is too wild, even on a taut cable" {
 }
 
 test "a slack cable is too wild, even far below the rail" {
-  var move = sample(:whole)
-  move.run = :planned(Traverse(2, Motors { ..motors, speed: 30, acceleration: 40 }, :whole, 0))
+  var move = sample_move(:whole)
+  move.run =
+    :planned(Traverse(2, Motors { ..gentle_motors, speed: 30, acceleration: 40 }, :whole, 0))
   move.site.pane.width = 0.5
   (highest, is_taut) = extremes(move)
   expect highest < F64(move.site.rail_height()) - 1.0 and not is_taut
@@ -87,7 +71,7 @@ fn expect_tight_around(sweep: Sweep, points: [(F64, F64)]) {
 
 test "each sweep is the smallest box of whole millimeters around the pane's edge" {
   // The tall pane's lower corners reach furthest as the lowering begins, and not after it.
-  var move = sample(each(:whole, :in_two))
+  var move = sample_move(each(:whole, :in_two))
   move.site.pane = each(Pane { width: 3, height: 1 }, Pane { width: 0.5, height: 8 })
   move.travel_height = 5
   extra_cable = each(-0.2, 0.0, 0.2)

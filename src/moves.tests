@@ -1,20 +1,7 @@
 import math { pi }
 import ./drive { Drive, WrittenPulse }
-import ./site { Pane }
-import ./trolley { Split, Traverse }
-import ./units { Motors }
-
-const motors = Motors { speed: 1, acceleration: 0.5, hoist_speed: 0.5, tick_ms: 20 }
-
-// A swing at the travel height takes 4.00 seconds.
-fn sample(split: Split) -> Move {
-  Move {
-    site: Site { pane: Pane { width: 2, height: 1.5 }, cable: 6, obstacles: [], destination: 10 },
-    run: :planned(Traverse(10, motors, split, 100)),
-    travel_height: 2.911,
-    end_height: 0.2,
-  }
-}
+import ./samples { gentle_motors, sample_move }
+import ./trolley { Split }
 
 fn poses(move: Move, what_if: WhatIf = WhatIf {}) -> List<Pose> {
   var all = List<Pose>()
@@ -32,11 +19,11 @@ fn leftover(move: Move) -> F64 {
 }
 
 test "the stages follow each other on whole ticks" {
-  expect Stage.all.map(stage => sample(:in_three).start(stage)) == [0, 292, 1092, 1364]
+  expect Stage.all.map(stage => sample_move(:in_three).start(stage)) == [0, 292, 1092, 1364]
 }
 
 test "both moves go from the pickup to the destination, hoisting only at the ends" {
-  all = poses(sample(each(Split.all)))
+  all = poses(sample_move(each(Split.all)))
   last = all[all.size - 1]
   expect (all[0].trolley, all[0].height, last.trolley, last.height) == (0.0, 0.0, 10.0, 0.2)
   for index in 1..all.size {
@@ -49,15 +36,15 @@ test "both moves go from the pickup to the destination, hoisting only at the end
 test "an ordinary move leaves the sway that small-swing theory gives" {
   // 4 a d / g * sin(pi ramp / T) * sin(pi brake_at / T)
   theory = 4.0 * 0.5 * 3.839 / 9.80665 * (pi * 2.0 / 4.0).sin() * (pi * 10.0 / 4.0).sin()
-  expect leftover(Move { ..sample(:whole), end_height: 2.911 }).is_near(theory, theory / 100.0)
+  expect leftover(Move { ..sample_move(:whole), end_height: 2.911 }).is_near(theory, theory / 100.0)
 }
 
 test "timed pulses leave less than a millimeter" {
-  expect leftover(sample(each(:in_two, :in_three))) < 0.001
+  expect leftover(sample_move(each(:in_two, :in_three))) < 0.001
 }
 
 test "the swings of the separate pulses add up to the whole swing" {
-  move = sample(:in_three)
+  move = sample_move(:in_three)
   parts = move.run.pulses().map(pulse => poses(move, WhatIf { only: pulse }))
   for index, pose in poses(move) {
     expect parts.sum(part => part[index].sway()).is_near(pose.sway(), 0.003)
@@ -65,8 +52,8 @@ test "the swings of the separate pulses add up to the whole swing" {
 }
 
 test "a wrong cable changes the swing and not the heights" {
-  right = poses(sample(:in_three))
-  wrong = poses(sample(:in_three), WhatIf { extra_cable: 0.5 })
+  right = poses(sample_move(:in_three))
+  wrong = poses(sample_move(:in_three), WhatIf { extra_cable: 0.5 })
   expect right.map(pose => pose.height) == wrong.map(pose => pose.height)
   expect wrong[0].pendulum.cable == 6.5 and wrong[1000].angle != right[1000].angle
 }
@@ -76,8 +63,8 @@ test "a lever that's worked by hand as the ordinary move's is makes the same mov
     WrittenPulse { start: 0, end: 100, percent: 100 },
     WrittenPulse { start: 500, end: 600, percent: -100 },
   ]
-  planned = poses(sample(:whole))
-  driven = poses(Move { ..sample(:whole), run: :driven(Drive(pulses, motors, 10)) })
+  planned = poses(sample_move(:whole))
+  driven = poses(Move { ..sample_move(:whole), run: :driven(Drive(pulses, gentle_motors, 10)) })
   expect driven.size == planned.size
   for index, pose in driven {
     expect (pose.stage, pose.height) == (planned[index].stage, planned[index].height)

@@ -3,6 +3,7 @@ import ./forecast { Forecast }
 import ./moves { Move }
 import ./picture/page
 import ./planning/candidates { move_at }
+import ./ranges { OneToEight }
 import ./report
 import ./samples { frequency, long_haul, trace_edge, van, wall, yard }
 import ./site { Obstacle, Pane }
@@ -255,18 +256,17 @@ fn expect_textbook_sway(job: Job, made: Plan, trial: Trial) {
   expect trial.timed.leftover.is_near(sway, sway * jolt + 0.001)
 }
 
-type Step = Int where 1 <= it <= 8
-type Blocks = List<(Step, Step)> where it.size <= 4
+type Blocks = List<(OneToEight, OneToEight)> where it.size <= 4
 
 fn halves(count: Int) -> Meters { Meters.units(500 * count) }
 
 test "any roomy job gets a plan that keeps its clearance and leaves little sway" (
-  pane: (Step, Step),
-  cable: Step,
+  pane: (OneToEight, OneToEight),
+  cable: OneToEight,
   blocks: Blocks,
-  speed: Step,
-  acceleration: Step,
-  tick: Step,
+  speed: OneToEight,
+  acceleration: OneToEight,
+  tick: OneToEight,
 ) {
   set_time_limit(120s)
   obstacles = blocks.map(((place, height)) => Obstacle {
@@ -298,19 +298,19 @@ test "any roomy job gets a plan that keeps its clearance and leaves little sway"
 
 // A job in either direction, from and to the floor or a platform, and perhaps over a block.
 data Sketch {
-  pane: (Step, Step),
-  cable: Step,
-  distance: Step,
+  pane: (OneToEight, OneToEight),
+  cable: OneToEight,
+  distance: OneToEight,
   goes_left: Bool,
-  platforms: (Step?, Step?),
-  block: Step?,
-  speed: Step,
-  acceleration: Step,
-  hoist_speed: Step,
-  tick: Step,
+  platforms: (OneToEight?, OneToEight?),
+  block: OneToEight?,
+  speed: OneToEight,
+  acceleration: OneToEight,
+  hoist_speed: OneToEight,
+  tick: OneToEight,
   has_two_pulses: Bool,
-  clearance: Step,
-  cable_error: Step,
+  clearance: OneToEight,
+  cable_error: OneToEight,
 }
 
 fn Sketch.ahead(self, distance: Meters) -> Meters {
@@ -403,8 +403,8 @@ test "a wall may stand just the clearance beyond the widest swing on any cable, 
 
 test "a wall of any height that the plan keeps clear of doesn't change it" (
   sketch: Sketch,
-  post: Step?,
-  wall_height: Step,
+  post: OneToEight?,
+  wall_height: OneToEight,
 ) {
   set_time_limit(120s)
   var job = sketch.job()
@@ -424,7 +424,7 @@ test "a wall of any height that the plan keeps clear of doesn't change it" (
 }
 
 // Forecasts of the timed move on many cables, spread over the job's whole error.
-fn forecasts_between(job: Job, move: Move, offset: Step) -> List<Forecast> {
+fn forecasts_between(job: Job, move: Move, offset: OneToEight) -> List<Forecast> {
   most = F64(job.site.cable - move.lift()) * F64(job.cable_error) / 100.0
   List.filled_by(20, index => {
     forecast.predict(move, most * (F64(8 * index + offset) / 80.0 - 1.0))
@@ -433,8 +433,8 @@ fn forecasts_between(job: Job, move: Move, offset: Step) -> List<Forecast> {
 
 test "no cable within the error sways or reaches much further than those that are tried" (
   sketch: Sketch,
-  stretch: Step,
-  offset: Step,
+  stretch: OneToEight,
+  offset: OneToEight,
 ) {
   set_time_limit(120s)
   var job = sketch.job()
@@ -478,7 +478,7 @@ fn twentieths(job: Job, count: Int) -> Meters {
 
 test "a job isn't refused for a wall that it keeps clear of with some twentieth of the whole lift" (
   sketch: Sketch,
-  step: Step,
+  step: OneToEight,
 ) {
   set_time_limit(120s)
   var job = Sketch { ..sketch, platforms: (none, none), block: none }.job()
@@ -491,7 +491,7 @@ test "a job isn't refused for a wall that it keeps clear of with some twentieth 
 
 test "the plan and the picture both speak of a higher lift just when a wall has raised it" (
   sketch: Sketch,
-  step: Step,
+  step: OneToEight,
 ) {
   set_time_limit(120s)
   var job = Sketch { ..sketch, platforms: (none, none), block: none }.job()
@@ -542,11 +542,11 @@ test "asking for the lift that would be picked gives the same moves" (sketch: Sk
     == Plan { ..picked, lift_reason: :asked_for }
 }
 
-type Millimeters = Int where 10 <= it <= 11_000
+type LiftMillimeters = Int where 10 <= it <= 11_000
 
 test "any lift is made, told and safe, or else it really is too high or too low" (
   sketch: Sketch,
-  millimeters: Millimeters,
+  millimeters: LiftMillimeters,
 ) {
   set_time_limit(120s)
   lift = Meters.units(millimeters)
@@ -604,7 +604,7 @@ fn lift_and_words(job: Job) -> (Meters?, Text) {
 
 test "what's said beside a wall doesn't depend on what would go wrong up over it" (
   sketch: Sketch,
-  step: Step,
+  step: OneToEight,
   is_too_near: Bool,
 ) {
   set_time_limit(120s)
@@ -626,8 +626,8 @@ test "what's said beside a wall doesn't depend on what would go wrong up over it
 
 test "a lift isn't called too low if a still pane has no room to land" (
   sketch: Sketch,
-  rise: Step,
-  lift: Step,
+  rise: OneToEight,
+  lift: OneToEight,
 ) {
   set_time_limit(120s)
   var job = Job { ..sketch.job(), lift: Meters.units(200 * lift) }

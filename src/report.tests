@@ -3,6 +3,7 @@ import math { pi }
 import ./moves { WhatIf }
 import ./picture/page
 import ./jobs { Job }
+import ./ranges { OneToEight }
 import ./samples { frequency, yard }
 import ./site { Pane, Site }
 import ./units { Meters }
@@ -29,12 +30,11 @@ fn share_in(text: Str) -> F64? {
   rest.cut('%').0.to_float()
 }
 
-type Step = Int where 1 <= it <= 8
 type Tick = Int where 1 <= it <= 800
 
 test "on any tick, both say that the pulses are half a swing apart, or else what they leave" (
-  pane: (Step, Step),
-  cable: Step,
+  pane: (OneToEight, OneToEight),
+  cable: OneToEight,
   tick: Tick,
   has_two_pulses: Bool,
 ) {

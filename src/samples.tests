@@ -4,6 +4,7 @@ import ./moves { Move, Stage, WhatIf }
 import ./planner
 import ./site { Obstacle, Pane, Site }
 import ./timings
+import ./trolley { Split, Traverse }
 import ./units { Motors }
 
 pub const van = Obstacle { left: 3, right: 6, height: 2.5, name: "van" }
@@ -31,6 +32,19 @@ pub const long_haul = Job {
   site: Site { ..yard.site, obstacles: [], destination: 115 },
   split: :in_two,
   cable_error: 30,
+}
+
+pub const gentle_motors = Motors { speed: 1, acceleration: 0.5, hoist_speed: 0.5, tick_ms: 20 }
+pub const low_wall = Obstacle { left: 11.5, right: 12, height: 2, name: "wall" }
+
+// A move that's made without the planner. A swing at its travel height takes 4.00 seconds.
+pub fn sample_move(split: Split) -> Move {
+  Move {
+    site: Site { ..yard.site, obstacles: [low_wall] },
+    run: :planned(Traverse(10, gentle_motors, split, 100)),
+    travel_height: 2.911,
+    end_height: 0.2,
+  }
 }
 
 // Two attempts at the yard. A swing there takes 4.05 s.

@@ -1,3 +1,5 @@
+import ./ranges { UsualLimit, UsualTick }
+
 const motors = Motors { speed: 1, acceleration: 0.5, hoist_speed: 1, tick_ms: 100 }
 
 test "an ordinary run is one full push and one full brake" {
@@ -33,13 +35,11 @@ test "the ends of every range still arrive exactly" {
 }
 
 type Nearby = Position where -30 <= it <= 30 and it != 0
-type Usual = units.Limit where 0.1 <= it <= 5
-type UsualTick = Int where 10 <= it <= 1000
 
 test "a motor that's given the pulses keeps the limits and arrives" (
   destination: Nearby,
-  speed: Usual,
-  acceleration: Usual,
+  speed: UsualLimit,
+  acceleration: UsualLimit,
   tick_ms: UsualTick,
   split: Split,
   gap: u8,

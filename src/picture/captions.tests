@@ -1,5 +1,6 @@
 import ../jobs { Job }
 import ../planner
+import ../ranges { OneToSixteen }
 import ../samples { attempt_at, late, van, wall, yard }
 import ../site { Obstacle, Site }
 import ./footage { Footage }
@@ -35,11 +36,9 @@ test "a short move says that its brakes start before its pushes are done" {
   ]
 }
 
-type Step = Int where 1 <= it <= 16
-
 test "at each tick of any traverse, the caption fits the pushes and brakes" (
-  distance: Step,
-  tick: Step,
+  distance: OneToSixteen,
+  tick: OneToSixteen,
   has_two_pulses: Bool,
 ) {
   set_time_limit(120s)
