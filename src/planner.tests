@@ -1,13 +1,15 @@
-import math { pi }
 import ./forecast { Forecast }
 import ./moves { Move }
 import ./picture/page
 import ./planning/candidates { move_at }
+import ./planning/models {
+  expect_ordinary_gap, expect_textbook_sway, expect_timed_gap, extra_cables, furthest_reach,
+}
+import ./planning/sketches { Sketch, halves, twentieths }
 import ./ranges { OneToEight }
 import ./report
-import ./samples { frequency, long_haul, trace_edge, van, wall, yard }
+import ./samples { long_haul, van, wall, yard }
 import ./site { Obstacle, Pane }
-import ./trials { Trial, Trials }
 import ./units { Motors, meters }
 
 test "the pane is lifted over the van, with room for a dipping corner, and not over the wall" {
@@ -195,70 +197,7 @@ test "a leftover sway that would knock a corner takes a higher lift, or else is 
   expect plan(job) fails :sways_into_landing
 }
 
-// The point is at least `gap` above the floor, and that far above or beside each obstacle.
-fn has_gap(x: F64, y: F64, obstacles: [Obstacle], gap: F64) -> Bool {
-  y >= gap and obstacles.all(each => {
-    y - F64(each.height) >= gap or F64(each.left) - x >= gap or x - F64(each.right) >= gap
-  })
-}
-
-// Far more than a float's rounding, and far less than the plan's millimeters.
-const hair = 1e-9
-
-// The timed pane keeps the clearance. But as it's lowered, a corner may dip toward whatever is no
-// taller than the place where it lands, as long as it doesn't touch.
-fn expect_timed_gap(job: Job, move: Move, extra_cable: F64) {
-  (obstacles, gap) = (job.site.obstacles, F64(job.clearance) - hair)
-  taller = obstacles.filter(each => each.height > job.site.landing_height())
-  var too_close = 0
-  trace_edge(move, extra_cable, move.watched_until(), (stage, x, y) => {
-    is_clear = if stage is :traverse {
-      has_gap(x, y, obstacles, gap)
-    } else {
-      has_gap(x, y, obstacles, hair) and has_gap(x, max(y, gap), taller, gap)
-    }
-
-    if not is_clear { too_close += 1 }
-  })
-
-  expect too_close == 0
-}
-
-// The ordinary pane keeps the clearance too, as it crosses these obstacles.
-fn expect_ordinary_gap(job: Job, move: Move, extra_cable: F64, obstacles: [Obstacle]) {
-  var too_close = 0
-  trace_edge(move, extra_cable, move.start(:lower), (_, x, y) => {
-    if not has_gap(x, y, obstacles, F64(job.clearance) - hair) { too_close += 1 }
-  })
-
-  expect too_close == 0
-}
-
-// The timed move leaves what small-swing theory gives for the ordinary push and brake, if they're
-// split at the whole tick that's nearest to half a swing.
-fn expect_textbook_sway(job: Job, made: Plan, trial: Trial) {
-  [push, brake] = made.chosen.ordinary.run.pulses() else panic("an ordinary move has two pulses")
-  (pane, tick) = (job.site.pane, F64(job.motors.tick_ms) / 1000.0)
-  measured_arm = F64(job.site.cable - made.chosen.timed.lift()) + F64(pane.height) / 2.0
-  gap = (pi / frequency(pane, measured_arm) / tick).round()
-  expect F64(made.timed_run().gap) == gap
-
-  arm = trial.cable.length(made.chosen.timed) + F64(pane.height) / 2.0
-  half_turn = frequency(pane, arm) * tick / 2.0
-  ordinary_angle = 4.0 * made.chosen.ordinary.run.acceleration(4) / 9.80665
-    * (half_turn * F64(push.end)).sin() * (half_turn * F64(brake.start)).sin()
-  angle = (ordinary_angle * (half_turn * gap).cos().powi(job.split.pulses - 1)).abs()
-
-  // A slow lowering keeps arm * angle² / frequency the same. A quick one jolts that a little.
-  low_arm = arm + F64(made.chosen.timed.lowering())
-  sway = angle * (arm * low_arm * frequency(pane, low_arm) / frequency(pane, arm)).sqrt()
-  jolt = F64(job.motors.hoist_speed) / (frequency(pane, arm) * arm)
-  expect trial.timed.leftover.is_near(sway, sway * jolt + 0.001)
-}
-
 type Blocks = List<(OneToEight, OneToEight)> where it.size <= 4
-
-fn halves(count: Int) -> Meters { Meters.units(500 * count) }
 
 test "any roomy job gets a plan that keeps its clearance and leaves little sway" (
   pane: (OneToEight, OneToEight),
@@ -296,69 +235,6 @@ test "any roomy job gets a plan that keeps its clearance and leaves little sway"
   }
 }
 
-// A job in either direction, from and to the floor or a platform, and perhaps over a block.
-data Sketch {
-  pane: (OneToEight, OneToEight),
-  cable: OneToEight,
-  distance: OneToEight,
-  goes_left: Bool,
-  platforms: (OneToEight?, OneToEight?),
-  block: OneToEight?,
-  speed: OneToEight,
-  acceleration: OneToEight,
-  hoist_speed: OneToEight,
-  tick: OneToEight,
-  has_two_pulses: Bool,
-  clearance: OneToEight,
-  cable_error: OneToEight,
-}
-
-fn Sketch.ahead(self, distance: Meters) -> Meters {
-  if @goes_left { -distance } else { distance }
-}
-
-fn Sketch.obstacle(self, from: Meters, to: Meters, height: Meters) -> Obstacle {
-  (one, other) = (@ahead(from), @ahead(to))
-  Obstacle { left: min(one, other), right: max(one, other), height }
-}
-
-// There's room for every such job, so none may be refused.
-fn Sketch.job(self) -> Job {
-  distance = halves(12 + @distance)
-  var obstacles = List<Obstacle>()
-  if @platforms.0 is some(height) { obstacles.push(@obstacle(-1, 1, halves(height))) }
-  if @platforms.1 is some(height) {
-    obstacles.push(@obstacle(distance - 1, distance + 1, halves(height)))
-  }
-
-  if @block is some(height) { obstacles.push(@obstacle(2, 2.5, halves(height))) }
-  Job {
-    site: Site {
-      pane: Pane { width: halves(@pane.0), height: halves(@pane.1) },
-      cable: halves(13 + @cable),
-      obstacles,
-      destination: @ahead(distance),
-    },
-    motors: Motors {
-      speed: units.Limit.units(400 + 100 * @speed),
-      acceleration: units.Limit.units(100 * @acceleration),
-      hoist_speed: units.Limit.units(400 + 200 * @hoist_speed),
-      tick_ms: 10 * @tick,
-    },
-    split: if @has_two_pulses { :in_two } else { :in_three },
-    clearance: Meters.units(100 + 50 * @clearance),
-    shortest_cable: 0.5,
-    cable_error: 2 * @cable_error,
-  }
-}
-
-// The evenly spaced cables, and the two that the plan took for the worst.
-fn extra_cables(job: Job, made: Plan) -> List<F64> {
-  cable = F64(job.site.cable - made.chosen.timed.lift())
-  List.filled_by(5, index => cable * F64((index - 2) * job.cable_error) / 200.0)
-    + made.chosen.trials.worst().map(trial => cable * trial.cable.percent / 100.0)
-}
-
 test "a job keeps its clearance in either direction, between any heights, on two pulses or three" (
   sketch: Sketch,
 ) {
@@ -372,19 +248,6 @@ test "a job keeps its clearance in either direction, between any heights, on two
   }
 
   for trial in made.chosen.trials.all() { expect_textbook_sway(job, made, trial) }
-}
-
-// How far from the pickup the timed pane's edge goes, toward the destination and past it.
-fn furthest_reach(job: Job, made: Plan) -> Meters {
-  ahead = F64(job.site.destination).sign()
-  var furthest = 0.0
-  for extra in extra_cables(job, made) {
-    trace_edge(made.chosen.timed, extra, made.chosen.timed.watched_until(), (_, x, _) => {
-      furthest = max(furthest, ahead * x)
-    })
-  }
-
-  Meters.from_float(furthest, :ceiling) else panic("the pane stays in the yard")
 }
 
 test "a wall may stand just the clearance beyond the widest swing on any cable, and no nearer" (
@@ -460,28 +323,12 @@ test "no cable within the error sways or reaches much further than those that ar
   }
 }
 
-// A tall wall beyond the destination, as near as it can be if the pane is lifted by `lift`.
-fn Sketch.wall_for(self, job: Job, lift: Meters) -> Obstacle {
-  (timed, ordinary) = (move_at(job, lift, job.split), move_at(job, lift, :whole))
-  var reach: Meters = 0
-  for trial in Trials(timed, ordinary, job.cable_error).all() {
-    swept = trial.timed.crossing.join(trial.timed.landing)
-    reach = max(reach, max(-swept.left, swept.right))
-  }
-
-  @obstacle(reach + job.clearance, 30, 20)
-}
-
-fn twentieths(job: Job, count: Int) -> Meters {
-  Meters.units((job.site.cable - job.shortest_cable).units * count / 20)
-}
-
 test "a job isn't refused for a wall that it keeps clear of with some twentieth of the whole lift" (
   sketch: Sketch,
   step: OneToEight,
 ) {
   set_time_limit(120s)
-  var job = Sketch { ..sketch, platforms: (none, none), block: none }.job()
+  var job = sketch.bare_job()
   lift = twentieths(job, 6 + step)
   job.site.obstacles.push(sketch.wall_for(job, lift))
   made = plan(job)
@@ -494,7 +341,7 @@ test "the plan and the picture both speak of a higher lift just when a wall has 
   step: OneToEight,
 ) {
   set_time_limit(120s)
-  var job = Sketch { ..sketch, platforms: (none, none), block: none }.job()
+  var job = sketch.bare_job()
   needed = plan(job).chosen.timed.lift()
   beyond = sketch.wall_for(job, twentieths(job, 12 + step))
   job.site.obstacles.push(beyond)
@@ -610,7 +457,7 @@ test "what's said beside a wall doesn't depend on what would go wrong up over it
   set_time_limit(120s)
 
   // The tick is too long for a swing in the top meter, and short enough for one halfway up.
-  var job = Sketch { ..sketch, platforms: (none, none), block: none }.job()
+  var job = sketch.bare_job()
   job.site.pane = Pane { width: 1, height: 1 }
   job.motors.tick_ms = 700 + 20 * sketch.tick
   var tall = sketch.wall_for(job, twentieths(job, 1 + step))
