@@ -2,6 +2,7 @@ import ./attempts { Attempt }
 import ./jobs { Job }
 import ./moves { Move, Stage, WhatIf }
 import ./planner
+import ./plans { Plan }
 import ./site { Obstacle, Pane, Site }
 import ./timings
 import ./trolley { Split, Traverse }
@@ -61,6 +62,13 @@ pub const late = """
   brake 100% at 10.14 for 0.62
   brake 100% at 12.68 for 0.62
   """
+
+// Plans the yard's job, after a change to it.
+pub fn plan_with(change: fn(edit Job)) -> Plan {
+  var job = yard
+  change(edit job)
+  planner.plan(job)
+}
 
 pub fn attempt_at(job: Job, file: Str) -> Attempt {
   attempts.try_out(planner.plan(job), timings.read(file, job.motors.tick_ms))

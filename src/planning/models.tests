@@ -1,4 +1,4 @@
-// What the planner's tests compare a plan with. These share none of its geometry or theory.
+// What the planner's tests compare a plan with: the path of the pane's edge, and textbook theory.
 import math { pi }
 import ../jobs { Job }
 import ../moves { Move }
