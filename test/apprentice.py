@@ -1,23 +1,19 @@
 #!/usr/bin/env python3
-"""Works out some attempts from their files, in exact fractions and with replay.py's model of the
+"""Works out some attempts from their files, in exact fractions and with a separate model of the
 crane, and compares that with all that's printed of them and with all three cards of the picture."""
 import math
-import re
-from concurrent.futures import ProcessPoolExecutor
-from contextlib import chdir
 from dataclasses import replace
 from fractions import Fraction
 from itertools import groupby
-from tempfile import TemporaryDirectory
 from xml.etree import ElementTree
 
-from crane import FLOOR, STEP, Command, Job, Obstacle
-from crane import expect_near, first_within, outlines, read_commands, replay
-from picture import Move, check_picture
-from replay import check_asked_lift, check_last_line, check_title, figures, read_percents
+from crane import STEP, Command, Job, Obstacle
+from crane import expect_near, first_hit, read_commands, replay
+from folders import check_all
+from picture import check_picture
+from printed import between, check_asked_lift, check_hit, check_last_line, check_title, figures
+from printed import read_trials, replay_move
 from viewer import of_class, shapes, words
-
-TRIAL = re.compile(r"^(\S+ \S+) +(\S+) m +(\S+) cm +(\S+) cm +(\S+) cm$", re.M)
 
 
 def drive(job, written):
@@ -73,21 +69,15 @@ def check_table(job, text, commands, held_back):
 
 
 def check_verdict(job, line, distance, strikes):
-    """`strikes` has each listed cable's first hit, by its name."""
+    """`strikes` has each listed cable's first hit, by its name. Returns when the attempt is said to
+    hit something on the measured cable, or infinity."""
     past = math.floor(distance * 1000 + Fraction(1, 2)) - round(abs(job.to) * 1000)
     place = f"{abs(past) / 1000:g} m {'past' if past > 0 else 'short of'}" if past else "at"
-    opening = f"The attempt stops {place} the destination, and hits "
-    cable = next((name for name in ["as measured", *strikes] if strikes[name]), None)
-    if cable is None:
-        assert line == f"{opening}nothing.", line
-        return
-
-    step, hit = strikes[cable]
-    title = "floor" if hit is FLOOR else f"{hit.name} at {hit.left:g} m"
-    condition = "" if cable == "as measured" else f" if the cable is {cable}"
-    seconds = figures(line.partition(" after ")[2])[0]
-    assert line == f"{opening}the {title} after {seconds:.2f} s{condition}.", line
-    expect_near(seconds, step * STEP + 0.005, 0.012)  # The program gives the end of a step.
+    cable = next((name for name in ["as measured", *strikes] if strikes[name]), "as measured")
+    ending = "." if cable == "as measured" else f" if the cable is {cable}."
+    said = between(f"The attempt stops {place} the destination, and ", line, ending)
+    seconds = check_hit(said, strikes[cable])
+    return seconds if cable == "as measured" else math.inf
 
 
 def check_captions(page, commands, swings, verdict):
@@ -101,8 +91,9 @@ def check_captions(page, commands, swings, verdict):
         assert " ".join(words(of_class("solid", shapes(section, seconds)))) == verdict
 
 
-def check(job, written):
-    """Returns the last line."""
+def check(case):
+    job, pulses, expected = case
+    written = pulses.replace("; ", "\n")
     without = job.run().split("\n\n")
     *planned, text, table, ending = job.run(written).split("\n\n")
     others_line, verdict = ending.splitlines()
@@ -115,39 +106,28 @@ def check(job, written):
     commands, stop = commands_for(job, pushes, timed[0], timed[-1]), math.copysign(distance, job.to)
     swings = check_table(job, text, commands, held_back)
 
-    trials = [(name, *map(float, cells)) for name, *cells in TRIAL.findall(table)]
-    percents, strikes = read_percents(job, trials), {}
-    for trial, percent in zip(trials, percents):
-        states, leftover = replay(job, commands, (job.cable - timed[0].amount) * percent / 100)
-        expect_near(trial[4], leftover * 100, 0.06)
-        strikes[trial[0]] = first_within(-1e-9, [FLOOR, *job.obstacles], outlines(job, states, stop))
-    check_verdict(job, verdict, distance, strikes)
+    trials, strikes = read_trials(job, table, ("ordinary", "timed", "attempt")), {}
+    for trial in trials:
+        states, leftover = replay(job, commands, (job.cable - timed[0].amount) * trial.percent / 100)
+        expect_near(trial.leftovers["attempt"], leftover * 100, 0.06)
+        strikes[trial.name] = first_hit(job, states, stop)
 
-    moves = []
-    for column, each in [(2, ordinary), (3, timed), (4, commands)]:
-        leftovers = [trial[column] for trial in trials]
-        states, _ = replay(job, each)
-        moves.append(Move(each, states, leftovers, leftovers[percents.index(0)], math.inf))
-    moves[0].strike = check_last_line(job, without[4], outlines(job, moves[0].states))
-    moves[2].stop = stop
-    if strikes["as measured"]:
-        moves[2].strike = figures(verdict)[-1]
+    moves = [
+        replay_move(job, "ordinary", ordinary, trials, job.to),
+        replay_move(job, "timed", timed, trials, job.to),
+        replay_move(job, "attempt", commands, trials, stop),
+    ]
+    moves[0].strike = check_last_line(job, without[4], moves[0])
+    moves[2].strike = check_verdict(job, verdict, distance, strikes)
 
     check_title(text, commands, moves[2].states)
     page = ElementTree.parse("a.svg").getroot()
-    check_picture(job, page, moves, [trial[0] for trial in trials])
+    check_picture(job, page, moves, [trial.name for trial in trials])
     check_captions(page, commands, swings, verdict)
     if job.lift:
         check_asked_lift(job, planned[0], page, commands[0].amount, cards=3)
 
-    return verdict
-
-
-def check_in_folder(case):
-    job, written, ending = case
-    with TemporaryDirectory() as folder, chdir(folder):
-        verdict = check(job, written.replace("; ", "\n"))
-        assert ending in verdict, verdict
+    assert expected in verdict, verdict
 
 
 def main():
@@ -184,8 +164,7 @@ def main():
             "hits nothing",
         ),
     ]
-    with ProcessPoolExecutor(4) as pool:
-        list(pool.map(check_in_folder, cases))
+    check_all(check, cases)
 
 
 if __name__ == "__main__":

@@ -1,4 +1,4 @@
-"""Reads each card's charts and captions as an apprentice would, for picture.py."""
+"""Reads each card's charts and captions as an apprentice would."""
 import math
 
 from crane import STEP, expect_near, replay
@@ -71,12 +71,12 @@ def swing_alone(job, chart, move, pulse):
 
 def check_pulse_swings(job, chart, move, moves):
     pulses = move.commands[1:-1]
-    if not move.stop:
+    if not move.is_attempt:
         pulses.sort(key=lambda pulse: pulse.name.endswith("brake"))
     assert words(chart.shapes)[2:] == [pulse.name for pulse in pulses]
 
     # Beside an attempt, all the waves have one scale. Otherwise each fills its row.
-    common = len(moves) == 3 and 0.46 * 72 / max(
+    common = any(each.is_attempt for each in moves) and 0.46 * 72 / max(
         swing_alone(job, chart, each, pulse)[1] for each in moves for pulse in each.commands[1:-1]
     )
     rows = zip(pulses, of_class("pulse", chart.shapes), of_class("alone", chart.shapes), strict=True)
@@ -85,7 +85,7 @@ def check_pulse_swings(job, chart, move, moves):
         expect_near(left, chart.x(pulse.start), 0.02)
         expect_near(right, chart.x(pulse.end), 0.02)
         states, widest = swing_alone(job, chart, move, pulse)
-        if move.stop:
+        if move.is_attempt:
             # It's rounded up to a whole pixel.
             expect_near(bottom - top, max(18, common * widest / 0.46) + 0.5, 0.6)
         else:
@@ -130,7 +130,7 @@ def check_bars(section, move, cables, widest):
 def check_captions(section, move):
     lift, *pulses, lower = move.commands
     first_brake = next(pulse for pulse in pulses if pulse.name.endswith("brake"))
-    set_off = pulses[0].start if move.stop else lift.end  # An attempt may wait first.
+    set_off = pulses[0].start if move.is_attempt else lift.end  # An attempt may wait first.
     for step, phrase in [
         (lift.end - 1, f"lift of {lift.amount:g} m"),
         (set_off + 1, "push"),
@@ -141,7 +141,7 @@ def check_captions(section, move):
     ]:
         shown = shapes(section, step * STEP)
         # An attempt's pushes and brakes have a line of their own.
-        own = of_class("solid", shown) if move.stop else []
+        own = of_class("solid", shown) if move.is_attempt else []
         usual = [shape for shape in shown if shape not in own]
         assert phrase in the("large", own if own and phrase in ("push", "brake") else usual).text
         if abs(step * STEP - move.strike) > 0.006:
@@ -161,7 +161,7 @@ def check_charts(job, card, seconds, move, moves, cables):
     # All the cards have the same scales, so that they can be compared.
     widest = max(abs(state.sway) for each in moves for state in each.states)
     check_captions(captions, move)
-    full_push = job.acceleration if move.stop else moves[0].commands[1].amount
+    full_push = job.acceleration if move.is_attempt else moves[0].commands[1].amount
     check_lever(job, Chart(lever, seconds), move, full_push, strongest_push(job, moves))
     check_pulse_swings(job, Chart(pulse_swings, seconds), move, moves)
     check_sway(job, Chart(sway, seconds), move, widest)

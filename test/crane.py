@@ -1,5 +1,5 @@
-"""A model of the crane for replay.py. It knows the job and the printed commands, and shares no code
-with the program."""
+"""A model of the crane. It knows the job and the printed commands, and shares no code with the
+program."""
 import math
 import os
 import re
@@ -133,10 +133,10 @@ def replay(job, commands, extra_cable=0.0):
     return states, max(abs(state.sway) for state in states[end:])
 
 
-def outlines(job, states, stop=None):
-    """The pane's corners in each state, clockwise from its top left."""
+def outlines(job, states, stop):
+    """The pane's corners in each state, clockwise from its top left, on a move that ends at `stop`."""
     # The printed pushes are rounded, which would add up to millimeters over a long way.
-    stretch = (stop or job.to) / states[-1].place
+    stretch = stop / states[-1].place
     rail = job.rail() + states[0].cable - job.cable
     half = job.width / 2
     all_corners = []
@@ -180,3 +180,8 @@ def first_within(gap, obstacles, all_corners):
                     return step, each
 
     return None
+
+
+def first_hit(job, states, stop):
+    """When the pane first goes into the floor or an obstacle, and which, or None."""
+    return first_within(-1e-9, [FLOOR, *job.obstacles], outlines(job, states, stop))

@@ -1,22 +1,9 @@
-"""Compares what the picture shows with the job and the replayed moves, for replay.py."""
+"""Compares what the picture shows with the job and the replayed moves."""
 import math
-from dataclasses import dataclass
 
 from charts import check_charts, strongest_push
 from crane import STEP, expect_near, outlines
 from viewer import duration, of_class, shapes, the, words
-
-
-@dataclass
-class Move:
-    """A move as it was printed, and what the model makes of it on the measured cable."""
-
-    commands: list
-    states: list
-    leftovers: list  # in centimeters, on each cable
-    leftover: float  # on the measured one
-    strike: float  # when it's said to hit something, or infinity
-    stop: float = None  # where the trolley stops, if it's an attempt
 
 
 def expect_points(actual, expected, tolerance=0.5):
@@ -150,8 +137,8 @@ def check_picture(job, page, moves, cables):
     expect_near(abs(wider.states[round(still_at / STEP)].sway) * 100, widest, 0.15 + widest / 200)
 
     ends = []
-    for name, move in zip(["ordinary", "timed", "attempt"], moves):
-        card = page.find(f".//*[@class='{name}']")
+    for move in moves:
+        card = page.find(f".//*[@class='{move.kind}']")
         ends.append(check_frames(job, card, move.states, strongest_push(job, moves)))
         check_scene(job, card, move, still_at)
         check_charts(job, card, seconds, move, moves, cables)

@@ -2,26 +2,18 @@
 """Drives a separate model of the crane by the printed commands alone, and compares what it does
 with the job's limits and obstacles, all that's printed and every frame of the picture."""
 import math
-import re
-from concurrent.futures import ProcessPoolExecutor
-from contextlib import chdir
 from dataclasses import replace
-from tempfile import TemporaryDirectory
 from xml.etree import ElementTree
 
 from crane import FLOOR, GRAVITY, STEP, Job, Obstacle
 from crane import expect_near, first_within, outlines, read_commands, replay
-from picture import Move, check_picture
-from viewer import of_class, shapes, words
-
-TRIAL = re.compile(r"^(\S+ \S+) +(\S+) m +(\S+) cm +(\S+) cm", re.M)
+from folders import check_all
+from picture import check_picture
+from printed import check_asked_lift, check_last_line, check_title, figures, lift_captions
+from printed import read_trials, replay_move
 
 # How far the model may be from the program, in meters, given that the printed pushes are rounded.
 SLACK = 0.0003
-
-
-def figures(text):
-    return [float(figure) for figure in re.findall(r"-?\d+(?:\.\d+)?", text)]
 
 
 def check_timing(job, lines, spacing, swing):
@@ -80,12 +72,6 @@ def check_limits(job, states):
     expect_near(states[-1].speed, 0, 1e-9)
 
 
-def check_title(text, commands, states):
-    seconds, top_speed = figures(text.splitlines()[0])
-    expect_near(seconds, commands[-1].end * STEP, 0.0051)
-    expect_near(top_speed, max(abs(state.speed) for state in states), 0.0005 * (1 + top_speed))
-
-
 def check_timed_gap(job, commands, corners):
     everything = [FLOOR, *job.obstacles]
     taller = [each for each in job.obstacles if each.height > job.support(job.to)]
@@ -100,49 +86,6 @@ def check_ordinary_gap(job, commands, corners):
     on_the_way = [each for each in job.obstacles if each.left < end and each.right > start]
     crossing = corners[commands[0].end : commands[-1].start]
     assert first_within(job.clearance - SLACK, [FLOOR, *on_the_way], crossing) is None
-
-
-def check_last_line(job, line, corners):
-    """Returns when the ordinary move is said to hit something, or infinity."""
-    opening = "The timed move hits nothing. The ordinary move hits "
-    strike = first_within(-1e-9, [FLOOR, *job.obstacles], corners)
-    if strike is None:
-        assert line == f"{opening}nothing.\n", line
-        return math.inf
-
-    step, hit = strike
-    title = "floor" if hit is FLOOR else f"{hit.name or 'obstacle'} at {hit.left:g} m"
-    assert line.startswith(f"{opening}the {title} after "), line
-    seconds = figures(line)[-1]
-    expect_near(seconds, step * STEP + 0.005, 0.012)  # The program looks every 10 ms at most.
-    return seconds
-
-
-def read_percents(job, trials):
-    """The five evenly spaced cables are listed, and any other has to leave more sway than they do."""
-    percents = []
-    for name, *_ in trials:
-        amount, way = name.split()
-        sign = {"shorter": -1, "longer": 1, "measured": 0}[way]
-        percents.append(sign and sign * float(amount.removesuffix("%")))
-
-    even = [share * job.cable_error for share in (-1, -0.5, 0, 0.5, 1)]
-    assert percents == sorted({*percents, *even}) and len(percents) <= 7
-    assert (percents[0], percents[-1]) == (even[0], even[-1])
-    sways = {percent: trial[3] for percent, trial in zip(percents, trials)}
-    assert all(sways[each] > max(map(sways.get, even)) for each in percents if each not in even)
-    return percents
-
-
-def lift_captions(page):
-    shown = words(of_class("large", shapes(page, 0)))
-    return [text for text in shown if text.startswith("First a lift")]
-
-
-def check_asked_lift(job, opening, page, lift, cards):
-    assert lift == job.lift
-    assert opening.endswith("add up.\nThe lift is the one that you asked for."), opening
-    assert lift_captions(page) == [f"First a lift of {job.lift:g} m, as you asked."] * cards
 
 
 def check_reason_for_lift(job, opening, page, lift):
@@ -168,34 +111,32 @@ def check(job):
     assert timed[0] == ordinary[0]
     check_opening(job, opening, timed)
 
-    trials = [(name, *map(float, cells)) for name, *cells in TRIAL.findall(table)]
-    percents = read_percents(job, trials)
+    trials = read_trials(job, table)
     cable, full_push = job.cable - timed[0].amount, ordinary[1].amount
+    for trial in trials:
+        wrong = f"{abs(trial.percent):g}% {'shorter' if trial.percent < 0 else 'longer'}"
+        assert trial.name == (wrong if trial.percent else "as measured")
+        expect_near(trial.length, cable * (1 + trial.percent / 100), 0.00051)
 
     moves = []
-    for column, text, commands, check_gap in [
-        (2, ordinary_text, ordinary, check_ordinary_gap),
-        (3, timed_text, timed, check_timed_gap),
+    for kind, text, commands, check_gap in [
+        ("ordinary", ordinary_text, ordinary, check_ordinary_gap),
+        ("timed", timed_text, timed, check_timed_gap),
     ]:
         check_commands(job, commands, full_push)
-        for trial, percent in zip(trials, percents):
-            wrong = f"{abs(percent):g}% {'shorter' if percent < 0 else 'longer'}"
-            assert trial[0] == (wrong if percent else "as measured")
-            expect_near(trial[1], cable * (1 + percent / 100), 0.00051)
+        for trial in trials:
+            states, leftover = replay(job, commands, cable * trial.percent / 100)
+            expect_near(trial.leftovers[kind], leftover * 100, 0.15)
+            check_gap(job, commands, outlines(job, states, job.to))
 
-            states, leftover = replay(job, commands, cable * percent / 100)
-            expect_near(trial[column], leftover * 100, 0.15)
-            check_gap(job, commands, outlines(job, states))
+        move = replay_move(job, kind, commands, trials, job.to)
+        check_limits(job, move.states)
+        check_title(text, commands, move.states)
+        moves.append(move)
 
-        states, _ = replay(job, commands)
-        check_limits(job, states)
-        check_title(text, commands, states)
-        leftovers = [trial[column] for trial in trials]
-        moves.append(Move(commands, states, leftovers, leftovers[percents.index(0)], math.inf))
-
-    moves[0].strike = check_last_line(job, last_line, outlines(job, moves[0].states))
+    moves[0].strike = check_last_line(job, last_line, moves[0])
     page = ElementTree.parse("a.svg").getroot()
-    check_picture(job, page, moves, [trial[0] for trial in trials])
+    check_picture(job, page, moves, [trial.name for trial in trials])
     check_reason_for_lift(job, opening, page, timed[0].amount)
     return printed
 
@@ -226,21 +167,10 @@ def with_the_lowest_lift(job):
     return replace(job, lift=accepted / 1000)
 
 
-def check_all(jobs):
-    """Checks the jobs side by side, each in a folder of its own, and returns their plans."""
-    with ProcessPoolExecutor(4) as pool:
-        return dict(zip(jobs, pool.map(check_in_folder, jobs, jobs.values())))
-
-
-def check_in_folder(name, job):
-    with TemporaryDirectory(prefix=name) as folder, chdir(folder):
-        return check(job)
-
-
 def main():
     van, wall = Obstacle(3, 6, 2.5, "<van&>"), Obstacle(11.6, 12, 7, "wall")
     truck, roof, dock = Obstacle(-2, 3, 1.2), Obstacle(-36, -26, 6), Obstacle(-7, -4, 1, "dock")
-    plans = check_all({
+    jobs = {
         # A cable between the evenly spaced ones sways the most, on each side of the measured one.
         "long haul": Job(6, 2, 1.5, 57, 1, 0.8, 20, pulses=2, cable_error=30),
         "yard": Job(6, 2, 1.5, 10, 1, 0.8, 20, [van, wall]),
@@ -260,9 +190,10 @@ def main():
         "lowest lift to a roof": with_the_lowest_lift(
             Job(12, 3, 2, -30, 1.5, 0.4, 50, [truck, roof], pulses=2)
         ),
-    })
+    }
 
-    assert len(TRIAL.findall(plans["long haul"])) == 7
+    plans = dict(zip(jobs, check_all(check, jobs.values())))
+    assert len(read_trials(jobs["long haul"], plans["long haul"])) == 7
     assert "hits the wall" in plans["yard"]
     assert "move hits nothing.\n" in plans["tiny pushes"]
     assert "hits the floor" in plans["low"]
