@@ -51,6 +51,8 @@ pub fn try_lowest(job: Job, least: Meters) -> Candidate {
     while hurdles.for_swinging_pane(job, made.trials.sweep()) is some(hurdle) {
       invariant is_prediction(job, made) and made.timed.travel_height == height
       invariant try_height(job, height) returns same and identical(same, made)
+
+      // A plan may name any of these later, so each has to be real.
       invariant every miss in near_misses {
         goes_wrong(job, miss.height, :too_close(miss.obstacle))
       }
